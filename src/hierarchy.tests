@@ -1,0 +1,55 @@
+import ./sample { hierarchy_from, sample_hierarchy }
+
+fn with_themes(themes: Str) -> Hierarchy { hierarchy_from(`{"themes": [` + themes + "]}") }
+
+test "a theme is found by its name or a synonym, however it's typed" {
+  typed = each("Lost Overboard", "man  OVERBOARD ")
+  expect sample_hierarchy().themes_named(typed) == [:theme("Lost Overboard")]
+}
+
+test "a shared synonym finds both themes, and an unknown name finds none" {
+  hierarchy = sample_hierarchy()
+  expect hierarchy.themes_named("CD") == [:theme("Character Death"), :theme("Canon Divergence")]
+  expect hierarchy.themes_named("Spiders") == []
+}
+
+test "a theme implies every theme above it, and none beneath it" {
+  hierarchy = sample_hierarchy()
+  expect hierarchy.implied_by(:theme("Lost Overboard")).keys() == [
+    :theme("Lost Overboard"),
+    :theme("Drowning"),
+    :theme("Character Death"),
+    :theme("Peril at Sea"),
+  ]
+  expect hierarchy.implied_by(:theme("Fluff")).keys() == [:theme("Fluff")]
+}
+
+test "a broader theme may come later, and be named by a synonym" {
+  hierarchy =
+    with_themes(`{"name": "A", "broader": ["bee"]}, {"name": "B", "synonyms": ["Bee", "b"]}`)
+  expect hierarchy.implied_by(:theme("A")).has(:theme("B"))
+}
+
+test "a main name belongs to one theme" {
+  second = each(`{"name": "a"}`, `{"name": "B", "synonyms": ["a"]}`)
+  expect with_themes(`{"name": "A"}, ` + second) fails Error.name_taken("A")
+}
+
+test "a broader theme has to be exactly one theme" {
+  others = each("", `, {"name": "B", "synonyms": ["X"]}, {"name": "C", "synonyms": ["X"]}`)
+  expect with_themes(`{"name": "A", "broader": ["X"]}` + others) fails Error.unclear_broader(
+    "A",
+    "X",
+  )
+}
+
+test "a theme can't be beneath itself" {
+  expect with_themes(`{"name": "A", "broader": ["A"]}`) fails Error.cycle(["A"])
+  expect with_themes(
+    `{"name": "A", "broader": ["B"]}, {"name": "B", "broader": ["A"]}`
+  ) fails Error.cycle(["A", "B"])
+}
+
+test "a name can't be blank" {
+  expect with_themes(`{"name": " "}`) fails json.Error { path: "themes[0].name", .. }
+}
