@@ -1,12 +1,19 @@
 // The moderator's tag hierarchy: what each spelling can mean, and what each meaning implies.
 import graph
 import json { Json }
-import ./meaning { Meaning }
+import ./meaning { Character, Meaning }
 import ./names { Name }
 
 // The hierarchy as the moderator writes it.
-pub data Definitions { themes: List<ThemeEntry> = [] }
+pub data Definitions { fandoms: List<FandomEntry> = [], themes: List<ThemeEntry> = [] }
 
+pub data FandomEntry {
+  name: Name,
+  synonyms: List<Name> = [],
+  characters: List<CharacterEntry> = [],
+}
+
+pub data CharacterEntry { name: Name, synonyms: List<Name> = [] }
 pub data ThemeEntry { name: Name, synonyms: List<Name> = [], broader: List<Name> = [] }
 
 pub Definitions is Json
@@ -26,7 +33,7 @@ pub fn Error.message(self) -> Text {
 // Finds meanings by their spellings. Several meanings may share one.
 type Index { by_key: Map<Text, List<Meaning>> = Map() }
 
-fn Index.add(edit self, spellings: [Name], meaning: Meaning) {
+fn Index.add(edit self, spellings: [Text], meaning: Meaning) {
   for spelling in spellings {
     @by_key.get_or_insert(names.key(spelling), []).push_unique(meaning)
   }
@@ -34,16 +41,40 @@ fn Index.add(edit self, spellings: [Name], meaning: Meaning) {
 
 fn Index.find(self, typed: Str) -> List<Meaning> { @by_key.get(names.key(typed)) else [] }
 
-pub type Hierarchy { tags: Index = Index {}, broader: Map<Text, List<Meaning>> = Map() }
+// Fandoms are tagged in a list of their own, so one may be named after its main character.
+pub type Hierarchy {
+  fandoms: Index = Index {},
+  tags: Index = Index {},
+  broader: Map<Text, List<Meaning>> = Map(),
+}
 
 pub fn Hierarchy.new(definitions: Definitions) -> Hierarchy {
   var hierarchy = Hierarchy {}
+  hierarchy.add_fandoms(definitions.fandoms)
   hierarchy.add_themes(definitions.themes)
   hierarchy
 }
 
-// Returns every theme that has this spelling.
-pub fn Hierarchy.themes_named(self, typed: Str) -> List<Meaning> { @tags.find(typed) }
+pub fn Hierarchy.fandoms_named(self, typed: Str) -> List<Meaning> { @fandoms.find(typed) }
+
+// Returns everything but the fandoms that has this spelling.
+pub fn Hierarchy.tags_named(self, typed: Str) -> List<Meaning> { @tags.find(typed) }
+
+pub fn Hierarchy.themes_named(self, typed: Str) -> List<Meaning> {
+  @tags_named(typed).filter(meaning => meaning is :theme(_))
+}
+
+// Returns the name to show people. A character's has its fandom too, if the name alone is shared.
+pub fn Hierarchy.label(self, meaning: Meaning) -> Text {
+  match meaning {
+    :fandom(name) | :theme(name) => name
+    :character(Character { name, fandom }) => if @tags_named(name).size == 1 {
+      name
+    } else {
+      with_fandom(name, fandom)
+    }
+  }
+}
 
 // Returns all that a story has if it has `meaning`, beginning with `meaning` itself.
 pub fn Hierarchy.implied_by(self, meaning: Meaning) -> Set<Meaning> {
@@ -53,8 +84,31 @@ pub fn Hierarchy.implied_by(self, meaning: Meaning) -> Set<Meaning> {
 fn Hierarchy.directly_implied_by(self, meaning: Meaning) -> List<Meaning> {
   match meaning {
     :theme(name) => @broader.get(name) else []
+    :fandom(_) | :character(_) => []
   }
 }
+
+fn Hierarchy.add_fandoms(edit self, fandoms: [FandomEntry]) {
+  check_main_names(fandoms.map(fandom => fandom.spellings()))
+  for fandom in fandoms {
+    @fandoms.add(fandom.spellings(), :fandom(fandom.name))
+    @add_characters(fandom)
+  }
+}
+
+// A character can also be tagged as "Name (Fandom)", with any spelling of each.
+fn Hierarchy.add_characters(edit self, fandom: FandomEntry) {
+  check_main_names(fandom.characters.map(entry => entry.spellings()))
+  for entry in fandom.characters {
+    character = Meaning.character(Character { name: entry.name, fandom: fandom.name })
+    @tags.add(entry.spellings(), character)
+    for fandom_name in fandom.spellings() {
+      @tags.add(entry.spellings().map(name => with_fandom(name, fandom_name)), character)
+    }
+  }
+}
+
+fn with_fandom(name: Str, fandom: Str) -> Text { "{name} ({fandom})" }
 
 fn Hierarchy.add_themes(edit self, themes: [ThemeEntry]) {
   check_main_names(themes.map(theme => theme.spellings()))
@@ -74,11 +128,19 @@ fn Hierarchy.add_themes(edit self, themes: [ThemeEntry]) {
   if graph.dependency_order(main_names, links) is :cycle(circle) { fail Error.cycle(circle) }
 }
 
-fn ThemeEntry.spellings(self) -> List<Name> { [@name] + @synonyms }
+fn FandomEntry.spellings(self) -> List<Text> { all_spellings(@name, @synonyms) }
+fn CharacterEntry.spellings(self) -> List<Text> { all_spellings(@name, @synonyms) }
+fn ThemeEntry.spellings(self) -> List<Text> { all_spellings(@name, @synonyms) }
+
+fn all_spellings(name: Name, synonyms: [Name]) -> List<Text> {
+  var all: List<Text> = [name]
+  for synonym in synonyms { all.push(synonym) }
+  all
+}
 
 // Takes each entry's spellings, with its main name first. Entries may share a synonym, but a main
 // name has to pick out one entry, or there might be no way to tag it.
-fn check_main_names(entries: [List<Name>]) {
+fn check_main_names(entries: [List<Text>]) {
   var users = Map<Text, Int>()
   for spellings in entries {
     for key in Set.of(spellings.map(spelling => names.key(spelling))) { users.increment(key) }

@@ -53,3 +53,10 @@ test "a theme can't be beneath itself" {
 test "a name can't be blank" {
   expect with_themes(`{"name": " "}`) fails json.Error { path: "themes[0].name", .. }
 }
+
+test "a main name belongs to one fandom, or to one character in it" {
+  expect hierarchy_from(`{"fandoms": [{"name": "A"}, {"name": "a"}]}`) fails Error.name_taken("A")
+  expect hierarchy_from(
+    `{"fandoms": [{"name": "A", "characters": [{"name": "B"}, {"name": "B"}]}]}`
+  ) fails Error.name_taken("B")
+}

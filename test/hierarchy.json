@@ -1,4 +1,21 @@
 {
+  "fandoms": [
+    {
+      "name": "Harbor Lights",
+      "synonyms": ["HL", "The Show"],
+      "characters": [
+        {"name": "Sam Reyes", "synonyms": ["Sam"]},
+        {"name": "Mira Holt", "synonyms": ["Mira", "Holt"]},
+        {"name": "Ben Holt", "synonyms": ["Ben", "Holt"]},
+        {"name": "Jo"}
+      ]
+    },
+    {
+      "name": "Starfall",
+      "synonyms": ["The Show", "Fate/Stars & Dust"],
+      "characters": [{"name": "Sam"}, {"name": "Starfall"}, {"name": "Death"}]
+    }
+  ],
   "themes": [
     {"name": "Character Death", "synonyms": ["Death", "CD"]},
     {"name": "Peril at Sea"},

@@ -1,0 +1,64 @@
+import ./sample { sample_hierarchy }
+
+// Lists the meanings' labels, and then each doubt as "typed? candidate | candidate".
+fn Tags.summary(self) -> List<Text> {
+  hierarchy = sample_hierarchy()
+  @meanings.map(meaning => hierarchy.label(meaning)) + @doubts.map(doubt => {
+    "{doubt.typed}?{doubt.candidates.map(meaning => " " + hierarchy.label(meaning)).join(" |")}"
+  })
+}
+
+fn reading(fandoms: List<Text>, others: List<Text>) -> List<Text> {
+  read(sample_hierarchy(), fandoms, others).summary()
+}
+
+test "synonyms become main names, and repeated or blank tags add nothing" {
+  expect reading(["hl", ""], ["mira", "Mira Holt", " ", "H/C"])
+    == ["Harbor Lights", "Mira Holt", "Hurt/Comfort"]
+}
+
+test "the fandom says which of two characters a name means" {
+  expect reading(["HL"], ["Sam"]) == ["Harbor Lights", "Sam Reyes"]
+  expect reading(["Starfall"], ["Sam"]) == ["Starfall", "Sam (Starfall)"]
+}
+
+test "a shared name is a doubt in a crossover, or with no fandom" {
+  doubt = "Sam? Sam Reyes | Sam (Starfall)"
+  expect reading(["HL", "Starfall"], ["Sam"]) == ["Harbor Lights", "Starfall", doubt]
+  expect reading([], ["Sam"]) == [doubt]
+}
+
+test "a shared name is a doubt if a fandom is unclear" {
+  doubt = "Sam? Sam Reyes | Sam (Starfall)"
+  expect reading(["HL", "Starfell"], ["Sam"]) == ["Harbor Lights", "Starfell?", doubt]
+  expect reading(["The Show"], ["Sam"]) == ["The Show? Harbor Lights | Starfall", doubt]
+}
+
+test "a name that's shared within a fandom is a doubt" {
+  expect reading(["HL"], ["Holt"]) == ["Harbor Lights", "Holt? Mira Holt | Ben Holt"]
+}
+
+test "a fandom in parentheses settles a shared name" {
+  expect reading([], ["Sam (HL)", "sam (Starfall)"]) == ["Sam Reyes", "Sam (Starfall)"]
+  expect reading(["HL"], ["Sam (Starfall)"]) == ["Harbor Lights", "Sam (Starfall)"]
+}
+
+test "a character may visit from another fandom" {
+  expect reading(["Starfall"], ["Jo"]) == ["Starfall", "Jo"]
+}
+
+test "a fandom may be named after a character" {
+  expect read(sample_hierarchy(), ["Starfall"], ["Starfall"]).meanings
+    is [:fandom("Starfall"), :character(_)]
+}
+
+test "a character never hides a theme of the same name" {
+  expect reading(["HL"], ["Death"]) == ["Harbor Lights", "Character Death"]
+  expect reading(["Starfall"], ["Death"])
+    == ["Starfall", "Death? Death (Starfall) | Character Death"]
+}
+
+test "unwanted themes can only be themes" {
+  expect read_themes(sample_hierarchy(), ["Death", "Jo", "Spiders"]).summary()
+    == ["Character Death", "Jo?", "Spiders?"]
+}
