@@ -1,8 +1,9 @@
 // The moderator's tag hierarchy: what each spelling can mean, and what each meaning implies.
 import graph
 import json { Json }
-import ./meaning { Character, Meaning }
+import ./meaning { Bond, Character, Meaning }
 import ./names { Name }
+import ./notation { tag_key }
 
 // The hierarchy as the moderator writes it.
 pub data Definitions { fandoms: List<FandomEntry> = [], themes: List<ThemeEntry> = [] }
@@ -35,23 +36,28 @@ type Index { by_key: Map<Text, List<Meaning>> = Map() }
 
 fn Index.add(edit self, spellings: [Text], meaning: Meaning) {
   for spelling in spellings {
-    @by_key.get_or_insert(names.key(spelling), []).push_unique(meaning)
+    @by_key.get_or_insert(tag_key(spelling), []).push_unique(meaning)
   }
 }
 
-fn Index.find(self, typed: Str) -> List<Meaning> { @by_key.get(names.key(typed)) else [] }
+fn Index.find(self, typed: Str) -> List<Meaning> { @by_key.get(tag_key(typed)) else [] }
 
 // Fandoms are tagged in a list of their own, so one may be named after its main character.
 pub type Hierarchy {
   fandoms: Index = Index {},
   tags: Index = Index {},
   broader: Map<Text, List<Meaning>> = Map(),
+  bond_themes: Map<Bond, List<Meaning>> = Map(),
 }
 
 pub fn Hierarchy.new(definitions: Definitions) -> Hierarchy {
   var hierarchy = Hierarchy {}
   hierarchy.add_fandoms(definitions.fandoms)
   hierarchy.add_themes(definitions.themes)
+  for bond in Bond.all {
+    hierarchy.bond_themes[bond] = hierarchy.themes_named(bond.name)
+  }
+
   hierarchy
 }
 
@@ -64,6 +70,10 @@ pub fn Hierarchy.themes_named(self, typed: Str) -> List<Meaning> {
   @tags_named(typed).filter(meaning => meaning is :theme(_))
 }
 
+pub fn Hierarchy.characters_named(self, typed: Str) -> List<Meaning> {
+  @tags_named(typed).filter(meaning => meaning is :character(_))
+}
+
 // Returns the name to show people. A character's has its fandom too, if the name alone is shared.
 pub fn Hierarchy.label(self, meaning: Meaning) -> Text {
   match meaning {
@@ -72,6 +82,9 @@ pub fn Hierarchy.label(self, meaning: Meaning) -> Text {
       name
     } else {
       with_fandom(name, fandom)
+    }
+    :relationship(relationship) => {
+      relationship.members.map(member => @label(:character(member))).join(relationship.bond.sign)
     }
   }
 }
@@ -84,6 +97,12 @@ pub fn Hierarchy.implied_by(self, meaning: Meaning) -> Set<Meaning> {
 fn Hierarchy.directly_implied_by(self, meaning: Meaning) -> List<Meaning> {
   match meaning {
     :theme(name) => @broader.get(name) else []
+    // A romance counts as the theme "Romance", for those who ask for that or don't want it. It
+    // implies no other relationship, not even between some of the same people.
+    :relationship(relationship) => {
+      themes = @bond_themes.get(relationship.bond) else []
+      relationship.members.map(member => Meaning.character(member)) + themes
+    }
     :fandom(_) | :character(_) => []
   }
 }
@@ -143,10 +162,10 @@ fn all_spellings(name: Name, synonyms: [Name]) -> List<Text> {
 fn check_main_names(entries: [List<Text>]) {
   var users = Map<Text, Int>()
   for spellings in entries {
-    for key in Set.of(spellings.map(spelling => names.key(spelling))) { users.increment(key) }
+    for key in Set.of(spellings.map(spelling => tag_key(spelling))) { users.increment(key) }
   }
 
   for spellings in entries {
-    if users.get(names.key(spellings[0])) != 1 { fail Error.name_taken(spellings[0]) }
+    if users.get(tag_key(spellings[0])) != 1 { fail Error.name_taken(spellings[0]) }
   }
 }

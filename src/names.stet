@@ -18,8 +18,11 @@ pub fn key(typed: Str) -> Text {
     }
   }
 
-  unicode.name_key(unicode.words(visible).join(" "))
+  unicode.name_key(tidy(visible))
 }
+
+// Puts the text on one line, with single spaces.
+pub fn tidy(typed: Str) -> Text { unicode.words(typed).join(" ") }
 
 expect key("  Found\u{a0} FAMILY\n") == "found family"
 expect key("Ship’s Cat") == key("ship's cat")

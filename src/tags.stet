@@ -1,15 +1,16 @@
 // Works out what a list of typed tags means. A tag that could mean several things, or nothing that
 // the hierarchy has, becomes a doubt. It's never guessed at, and never dropped.
 import ./hierarchy { Hierarchy }
-import ./meaning { Meaning }
+import ./meaning { Character, Meaning, Relationship }
 import ./names
+import ./notation
 
 pub data Tags { meanings: List<Meaning> = [], doubts: List<Doubt> = [] }
 
 // `candidates` has what it could mean, and is empty if the hierarchy doesn't have it.
 pub data Doubt { typed: Text, expected: Kind, candidates: List<Meaning> }
 
-pub type Kind = fandom | theme | tag
+pub type Kind = fandom | character | theme | tag
 
 // Reads the fandoms and other tags of a story or a request.
 pub fn read(hierarchy: Hierarchy, fandoms: [Text], others: [Text]) -> Tags {
@@ -18,9 +19,7 @@ pub fn read(hierarchy: Hierarchy, fandoms: [Text], others: [Text]) -> Tags {
 
   // An unclear fandom could be anyone's, so then no character is more likely than another.
   setting = Setting { fandoms: if tags.doubts.is_empty() { tags.meanings } else { [] } }
-  for typed in others {
-    tags.add(typed, :tag, setting.narrow(hierarchy.tags_named(typed)))
-  }
+  for typed in others { tags.add_tag(hierarchy, setting, typed) }
 
   tags
 }
@@ -30,6 +29,39 @@ pub fn read_themes(hierarchy: Hierarchy, themes: [Text]) -> Tags {
   var tags = Tags {}
   for typed in themes { tags.add(typed, :theme, hierarchy.themes_named(typed)) }
   tags
+}
+
+fn Tags.add_tag(edit self, hierarchy: Hierarchy, setting: Setting, typed: Str) {
+  candidates = hierarchy.tags_named(typed)
+  if candidates.is_empty()
+      and notation.split(typed) is some(joined)
+      and joined.parts.any(part => not hierarchy.characters_named(part).is_empty()) {
+    @add_relationship(hierarchy, setting, joined)
+  } else {
+    @add(typed, :tag, setting.narrow(candidates))
+  }
+}
+
+// If any member is unclear, so is the relationship, and only the doubts are added.
+fn Tags.add_relationship(
+  edit self,
+  hierarchy: Hierarchy,
+  setting: Setting,
+  joined: notation.Joined,
+) {
+  var members = List<Character>()
+  for typed in joined.parts {
+    candidates = setting.narrow(hierarchy.characters_named(typed))
+    if candidates is [:character(member)] {
+      members.push(member)
+    } else {
+      @doubts.push_unique(Doubt { typed, expected: :character, candidates })
+    }
+  }
+
+  if members.size == joined.parts.size {
+    @meanings.push_unique(:relationship(Relationship(joined.bond, members)))
+  }
 }
 
 fn Tags.add(edit self, typed: Str, expected: Kind, candidates: [Meaning]) {
@@ -51,7 +83,12 @@ fn Setting.narrow(self, candidates: [Meaning]) -> List<Meaning> {
 
 fn Setting.allows(self, meaning: Meaning) -> Bool {
   match meaning {
-    :character(character) => @fandoms.is_empty() or @fandoms.has(:fandom(character.fandom))
+    :character(character) => @has(character)
+    :relationship(relationship) => relationship.members.all(member => @has(member))
     :fandom(_) | :theme(_) => true
   }
+}
+
+fn Setting.has(self, character: Character) -> Bool {
+  @fandoms.is_empty() or @fandoms.has(:fandom(character.fandom))
 }

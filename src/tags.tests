@@ -62,3 +62,39 @@ test "unwanted themes can only be themes" {
   expect read_themes(sample_hierarchy(), ["Death", "Jo", "Spiders"]).summary()
     == ["Character Death", "Jo?", "Spiders?"]
 }
+
+test "a relationship is the same in any order and any spelling" {
+  typed = each("Sam/Mira/Jo", "Jo / Sam Reyes / mira", "Mira Holt/Sam (HL)/Jo")
+  expect reading(["HL"], [typed]) == ["Harbor Lights", "Jo/Mira Holt/Sam Reyes"]
+}
+
+test "a friendship, a romance and a larger romance are three things" {
+  expect reading([], ["Jo & Mira", "Jo/Mira", "Jo/Mira/Ben"])
+    == ["Jo & Mira Holt", "Jo/Mira Holt", "Ben Holt/Jo/Mira Holt"]
+}
+
+test "two characters with one name can be in a relationship" {
+  expect reading([], ["Sam (Fate/Stars & Dust) & Sam (HL)"]) == ["Sam (Starfall) & Sam Reyes"]
+}
+
+test "a relationship with an unclear member isn't read as a smaller one" {
+  expect reading([], ["Jo/Mira/Zed"]) == ["Zed?"]
+  expect reading([], ["Jo/Mira/Sam"]) == ["Sam? Sam Reyes | Sam (Starfall)"]
+  expect reading([], ["Jo/Mira/"]) == ["?"]
+  expect reading([], ["Jo/Fluff"]) == ["Fluff?"]
+  expect reading([], ["Ben & Jo/Mira"]) == ["Ben & Jo?"]
+}
+
+test "a theme with a slash isn't a romance" {
+  expect reading([], ["Hurt / Comfort", "Angst/Pining"]) == ["Hurt/Comfort", "Angst/Pining?"]
+}
+
+test "a relationship implies its members, and only a romance implies Romance" {
+  hierarchy = sample_hierarchy()
+  implied = read(hierarchy, [], ["Jo/Mira", "Jo & Mira"]).meanings.map(meaning => {
+    Tags { meanings: hierarchy.implied_by(meaning).keys() }.summary()
+  })
+
+  expect implied[0] == ["Jo/Mira Holt", "Jo", "Mira Holt", "Love Story"]
+  expect implied[1] == ["Jo & Mira Holt", "Jo", "Mira Holt"]
+}

@@ -22,6 +22,7 @@
     {"name": "Drowning", "broader": ["Character Death", "Peril at Sea"]},
     {"name": "Lost Overboard", "synonyms": ["Man Overboard"], "broader": ["Drowning"]},
     {"name": "Canon Divergence", "synonyms": ["CD"]},
+    {"name": "Love Story", "synonyms": ["Romance"]},
     {"name": "Fluff"},
     {"name": "Baking", "broader": ["Fluff"]},
     {"name": "Hurt/Comfort", "synonyms": ["H/C"]}
