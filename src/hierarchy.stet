@@ -89,9 +89,9 @@ pub fn Hierarchy.label(self, meaning: Meaning) -> Text {
   }
 }
 
-// Returns all that a story has if it has `meaning`, beginning with `meaning` itself.
-pub fn Hierarchy.implied_by(self, meaning: Meaning) -> Set<Meaning> {
-  graph.reachable([meaning], each => @directly_implied_by(each))
+// Returns all that a story has if it has these meanings, beginning with themselves.
+pub fn Hierarchy.implied_by(self, meanings: [Meaning]) -> Set<Meaning> {
+  graph.reachable(meanings, meaning => @directly_implied_by(meaning))
 }
 
 fn Hierarchy.directly_implied_by(self, meaning: Meaning) -> List<Meaning> {

@@ -15,19 +15,19 @@ test "a shared synonym finds both themes, and an unknown name finds none" {
 
 test "a theme implies every theme above it, and none beneath it" {
   hierarchy = sample_hierarchy()
-  expect hierarchy.implied_by(:theme("Lost Overboard")).keys() == [
+  expect hierarchy.implied_by([:theme("Lost Overboard")]).keys() == [
     :theme("Lost Overboard"),
     :theme("Drowning"),
     :theme("Character Death"),
     :theme("Peril at Sea"),
   ]
-  expect hierarchy.implied_by(:theme("Fluff")).keys() == [:theme("Fluff")]
+  expect hierarchy.implied_by([:theme("Fluff")]).keys() == [:theme("Fluff")]
 }
 
 test "a broader theme may come later, and be named by a synonym" {
   hierarchy =
     with_themes(`{"name": "A", "broader": ["bee"]}, {"name": "B", "synonyms": ["Bee", "b"]}`)
-  expect hierarchy.implied_by(:theme("A")).has(:theme("B"))
+  expect hierarchy.implied_by([:theme("A")]).has(:theme("B"))
 }
 
 test "a main name belongs to one theme" {

@@ -92,7 +92,7 @@ test "a theme with a slash isn't a romance" {
 test "a relationship implies its members, and only a romance implies Romance" {
   hierarchy = sample_hierarchy()
   implied = read(hierarchy, [], ["Jo/Mira", "Jo & Mira"]).meanings.map(meaning => {
-    Tags { meanings: hierarchy.implied_by(meaning).keys() }.summary()
+    Tags { meanings: hierarchy.implied_by([meaning]).keys() }.summary()
   })
 
   expect implied[0] == ["Jo/Mira Holt", "Jo", "Mira Holt", "Love Story"]

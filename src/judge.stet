@@ -1,0 +1,111 @@
+// Decides whether a gift suits its recipient, once everyone's tags have been read.
+import ./hierarchy { Hierarchy }
+import ./meaning { Meaning }
+import ./tags { Doubt, Tags }
+
+pub data Gift { words: Size, tags: Tags }
+pub data Wishes { requests: List<Tags>, unwanted: Tags }
+
+// `filled` is the position of the first request that the gift certainly fills.
+pub data Findings { filled: Size?, faults: List<Fault>, questions: List<Question> }
+
+// What the writer has to change, whatever the unclear tags turn out to mean.
+pub type Fault =
+  | too_short(words: Size, min_words: Size)
+  | unwanted(theme: Meaning)
+  | unfilled(missing_from_each: List<List<Meaning>>)
+
+// What only the moderator can settle.
+pub type Question =
+  | story_tag(Doubt)
+  | request_tag(request: Size, Doubt)
+  | unwanted_tag(Doubt)
+  | requested_and_unwanted(theme: Meaning)
+  | no_requests
+
+pub type Verdict = accept | revise | ask_moderator
+
+pub fn Findings.verdict(self) -> Verdict {
+  if not @faults.is_empty() {
+    :revise
+  } else if @questions.is_empty() and @filled is not none {
+    :accept
+  } else {
+    :ask_moderator
+  }
+}
+
+pub fn examine(hierarchy: Hierarchy, min_words: Size, wishes: Wishes, gift: Gift) -> Findings {
+  contents = Contents {
+    certain: hierarchy.implied_by(gift.tags.meanings),
+    doubts: gift.tags.doubts,
+  }
+
+  filled = wishes.requests.find_where(request => contents.fills(request))
+  var findings = Findings { filled, faults: [], questions: [] }
+
+  if gift.words < min_words { findings.faults.push(:too_short(gift.words, min_words)) }
+  findings.check_unwanted(hierarchy, wishes, contents)
+  if filled is none { findings.explain_unfilled(wishes.requests, contents) }
+
+  might_be_unwanted = not wishes.unwanted.meanings.is_empty()
+  might_fill = filled is none and wishes.requests.any(request => contents.might_fill(request))
+  if might_be_unwanted or might_fill {
+    findings.questions.append(contents.doubts.map(doubt => Question.story_tag(doubt)))
+  }
+
+  findings
+}
+
+fn Findings.check_unwanted(edit self, hierarchy: Hierarchy, wishes: Wishes, contents: Contents) {
+  for theme in wishes.unwanted.meanings {
+    if not contents.certain.has(theme) { continue }
+
+    // The writer can't be blamed for a theme that their request calls for.
+    was_requested = wishes.requests.any(request => {
+      contents.might_fill(request) and hierarchy.implied_by(request.meanings).has(theme)
+    })
+
+    if was_requested {
+      @questions.push(:requested_and_unwanted(theme))
+    } else {
+      @faults.push(:unwanted(theme))
+    }
+  }
+
+  @questions.append(wishes.unwanted.doubts.map(doubt => Question.unwanted_tag(doubt)))
+}
+
+fn Findings.explain_unfilled(edit self, requests: [Tags], contents: Contents) {
+  if requests.is_empty() {
+    @questions.push(:no_requests)
+  } else if not requests.any(request => contents.might_fill(request)) {
+    @faults.push(:unfilled(requests.map(request => contents.missing_from(request))))
+  } else {
+    for at, request in requests {
+      if contents.might_fill(request) {
+        @questions.append(request.doubts.map(doubt => Question.request_tag(at, doubt)))
+      }
+    }
+  }
+}
+
+// What a story is known to have, and the tags that could add anything else to that.
+type Contents { certain: Set<Meaning>, doubts: List<Doubt> }
+
+fn Contents.fills(self, request: Tags) -> Bool {
+  request.doubts.is_empty() and request.meanings.all(wanted => @certain.has(wanted))
+}
+
+fn Contents.might_fill(self, request: Tags) -> Bool {
+  request.meanings.all(wanted => @certain.has(wanted) or @might_add(wanted))
+}
+
+// Only an unclear fandom can turn out to be a fandom, and it can't turn out to be anything else.
+fn Contents.might_add(self, wanted: Meaning) -> Bool {
+  @doubts.any(doubt => (doubt.expected is :fandom) == (wanted is :fandom(_)))
+}
+
+fn Contents.missing_from(self, request: Tags) -> List<Meaning> {
+  request.meanings.filter(wanted => not @certain.has(wanted))
+}
