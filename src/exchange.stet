@@ -1,0 +1,76 @@
+// The library's entry point. Build an Exchange once from the moderator's setup, and then check each
+// story that's submitted. Nothing here reads or writes a file.
+import json { Json }
+import ./hierarchy { Hierarchy }
+import ./judge { Gift, Verdict, Wishes }
+import ./names { Name }
+import ./notes { quote }
+import ./tags
+
+pub data Setup { min_words: Size, hierarchy: hierarchy.Definitions, recipients: List<Recipient> }
+
+// `unwanted` has no default, so that a list that got lost isn't taken for an empty one.
+pub data Recipient { name: Name, requests: List<Request>, unwanted: List<Text> }
+
+// A story fills a request if it has all of its fandoms and tags.
+pub data Request { fandoms: List<Text>, tags: List<Text> = [] }
+
+pub data Story { writer: Name, recipient: Text, words: Size, fandoms: List<Text>, tags: List<Text> }
+
+pub data Review { verdict: Verdict, note_for_writer: Text, questions_for_moderator: List<Text> }
+
+pub Setup is Json
+pub Story is Json
+
+// A mistake in the setup, which the moderator has to mend before any story can be checked.
+pub type Error = in_hierarchy(hierarchy.Error) | repeated_recipient(Text)
+
+pub fn Error.message(self) -> Text {
+  match self {
+    :in_hierarchy(error) => error.message()
+    :repeated_recipient(name) => "the recipient {quote(name)} is listed twice"
+  }
+}
+
+// `wishes` is keyed by the `names.key` of each recipient's name.
+pub type Exchange { min_words: Size, hierarchy: Hierarchy, wishes: Map<Text, Wishes> }
+
+pub fn Exchange.new(setup: Setup) -> Exchange {
+  known = Hierarchy(setup.hierarchy) catch e { fail Error.in_hierarchy(e) }
+  var wishes = Map<Text, Wishes>()
+  for recipient in setup.recipients {
+    key = names.key(recipient.name)
+    if wishes.has(key) { fail Error.repeated_recipient(recipient.name) }
+    wishes[key] = Wishes {
+      requests: recipient.requests.map(request => tags.read(known, request.fandoms, request.tags)),
+      unwanted: tags.read_themes(known, recipient.unwanted),
+    }
+  }
+
+  Exchange { min_words: setup.min_words, hierarchy: known, wishes }
+}
+
+pub fn Exchange.check(self, story: Story) -> Review {
+  recipient = names.key(story.recipient)
+  wishes = @wishes.get(recipient)
+    else return misaddressed("{quote(story.recipient)} isn't a recipient in this exchange.")
+  if recipient == names.key(story.writer) {
+    return misaddressed("The story is addressed to its own writer.")
+  }
+
+  gift = Gift { words: story.words, tags: tags.read(@hierarchy, story.fandoms, story.tags) }
+  findings = judge.examine(@hierarchy, @min_words, wishes, gift)
+  Review {
+    verdict: findings.verdict(),
+    note_for_writer: notes.for_writer(@hierarchy, gift, findings),
+    questions_for_moderator: notes.for_moderator(@hierarchy, findings),
+  }
+}
+
+fn misaddressed(problem: Str) -> Review {
+  Review {
+    verdict: :ask_moderator,
+    note_for_writer: "{notes.please_wait}\n- {problem}",
+    questions_for_moderator: [problem],
+  }
+}

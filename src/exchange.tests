@@ -1,0 +1,85 @@
+import ./sample { sample_json }
+
+fn exchange_of(recipients: List<Recipient>) -> Exchange {
+  Exchange(Setup {
+    min_words: 1000,
+    hierarchy: json.decode_strict<hierarchy.Definitions>(sample_json),
+    recipients,
+  })
+}
+
+fn juniper() -> Recipient {
+  Recipient {
+    name: "Juniper",
+    requests: [
+      Request { fandoms: ["Starfall"], tags: ["Sam", "Fluff"] },
+      Request { fandoms: ["HL"], tags: ["Sam & Mira"] },
+    ],
+    unwanted: ["Death"],
+  }
+}
+
+fn story_with(story_tags: List<Text>) -> Story {
+  Story { writer: "Quill", recipient: "juniper", words: 1200, fandoms: ["HL"], tags: story_tags }
+}
+
+fn review(story: Story) -> Review { exchange_of([juniper()]).check(story) }
+
+test "an accepted writer hears which request they filled" {
+  result = review(story_with(["Mira & Sam"]))
+  expect result.verdict == :accept and result.questions_for_moderator == []
+  expect result.note_for_writer == "Your story is accepted. It fills request 2. Thank you!"
+}
+
+test "a writer hears all that has to change at once" {
+  result = review(Story { ..story_with(["Sam/Mira", "Man Overboard", "Drowning"]), words: 1 })
+  expect result.verdict == :revise
+  expect result.note_for_writer == """
+    Please revise your story and send it again.
+    - It has 1 word, and needs at least 1,000.
+    - Your recipient doesn't want “Character Death”, which includes “Lost Overboard” and “Drowning”. Take it out of the story, and not just out of the tags.
+    - It has to fill one whole request. Any of these will do.
+    - Request 1 still needs “Starfall”, “Sam (Starfall)” and “Fluff”.
+    - Request 2 still needs “Mira Holt & Sam Reyes”. “Mira Holt/Sam Reyes” is a romance, not a friendship.
+    """
+}
+
+test "the writer and the moderator both hear of the story's unclear tags" {
+  result = review(story_with(["Sam & Holt", "Giant\nSquid"]))
+  expect result.verdict == :ask_moderator
+  expect result.note_for_writer == """
+    The moderator needs to look at this before your story can be accepted.
+    - Your character “Holt” could mean “Mira Holt” or “Ben Holt”.
+    - Your tag “Giant Squid” isn't in the tag hierarchy.
+    """
+  expect result.questions_for_moderator == [
+    "The story's character “Holt” could mean “Mira Holt” or “Ben Holt”.",
+    "The story's tag “Giant Squid” isn't in the tag hierarchy.",
+  ]
+}
+
+test "only the moderator hears of problems in a sign-up" {
+  requests: List<Request> = [Request { fandoms: ["Harbour"], tags: ["Drowning"] }]
+  exchange = exchange_of([Recipient { name: "Juniper", requests, unwanted: ["Death", "Spiders"] }])
+  result = exchange.check(story_with(["Drowning"]))
+  expect result.note_for_writer == notes.please_wait
+  expect result.questions_for_moderator == [
+    "The story has “Character Death”, which is unwanted, but its request calls for it.",
+    "The unwanted theme “Spiders” isn't in the tag hierarchy.",
+    "In request 1, the fandom “Harbour” isn't in the tag hierarchy.",
+  ]
+}
+
+test "a story for a stranger, or for its own writer, goes to the moderator" {
+  story = story_with(["Sam & Mira"])
+  expect review(Story { ..story, recipient: "Juno" })
+    == misaddressed("“Juno” isn't a recipient in this exchange.")
+  expect review(Story { ..story, writer: "JUNIPER" }).verdict == :ask_moderator
+}
+
+test "a recipient can't be listed twice" {
+  expect exchange_of([
+    juniper(),
+    Recipient { ..juniper(), name: "juniper" },
+  ]) fails Error.repeated_recipient("juniper")
+}

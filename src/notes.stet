@@ -1,0 +1,128 @@
+// Puts findings into words for the writer and for the moderator. Neither is for the recipient.
+import ./hierarchy { Hierarchy }
+import ./judge { Fault, Findings, Gift, Question }
+import ./meaning { Meaning }
+import ./names
+import ./tags { Doubt }
+
+pub fn for_writer(hierarchy: Hierarchy, gift: Gift, findings: Findings) -> Text {
+  var lines: List<Text> = [opening(findings)]
+  for fault in findings.faults {
+    for sentence in describe_fault(hierarchy, gift, fault) { lines.push("- {sentence}") }
+  }
+
+  // The other questions are about the recipient's sign-up, which the writer can't change.
+  for question in findings.questions {
+    if question is :story_tag(doubt) { lines.push("- Your {describe_doubt(hierarchy, doubt)}.") }
+  }
+
+  lines.join("\n")
+}
+
+pub fn for_moderator(hierarchy: Hierarchy, findings: Findings) -> List<Text> {
+  findings.questions.map(question => describe_question(hierarchy, question))
+}
+
+pub const please_wait = "The moderator needs to look at this before your story can be accepted."
+
+pub fn quote(typed: Str) -> Text { "“{names.tidy(typed)}”" }
+
+pub fn word_count(words: Size) -> Text {
+  "{words.with_commas()} {if words == 1 { "word" } else { "words" }}"
+}
+
+fn opening(findings: Findings) -> Text {
+  match findings.verdict() {
+    :accept => {
+      filled = findings.filled else panic("an accepted gift fills a request")
+      "Your story is accepted. It fills request {filled + 1}. Thank you!"
+    }
+    :revise => "Please revise your story and send it again."
+    :ask_moderator => please_wait
+  }
+}
+
+fn describe_fault(hierarchy: Hierarchy, gift: Gift, fault: Fault) -> List<Text> {
+  match fault {
+    :too_short(words, min_words) => {
+      ["It has {word_count(words)}, and needs at least {min_words.with_commas()}."]
+    }
+    :unwanted(theme) => [describe_unwanted(hierarchy, gift, theme)]
+    :unfilled(missing_from_each) => describe_unfilled(hierarchy, gift, missing_from_each)
+  }
+}
+
+fn describe_unwanted(hierarchy: Hierarchy, gift: Gift, theme: Meaning) -> Text {
+  narrower =
+    gift.tags.meanings.filter(tag => tag != theme and hierarchy.implied_by([tag]).has(theme))
+  var text = "Your recipient doesn't want {quote(hierarchy.label(theme))}"
+  if not narrower.is_empty() {
+    text.add(", which includes {list(hierarchy, narrower, "and")}")
+  }
+
+  text + ". Take it out of the story, and not just out of the tags."
+}
+
+fn describe_unfilled(
+  hierarchy: Hierarchy,
+  gift: Gift,
+  missing_from_each: [List<Meaning>],
+) -> List<Text> {
+  var sentences = List<Text>()
+  if missing_from_each.size > 1 {
+    sentences.push("It has to fill one whole request. Any of these will do.")
+  }
+
+  for at, missing in missing_from_each {
+    hints = missing.filter_map(wanted => near_miss(hierarchy, gift, wanted))
+    sentences.push(
+      "Request {at + 1} still needs {list(hierarchy, missing, "and")}.{hints.join("")}"
+    )
+  }
+
+  sentences
+}
+
+// Points out a relationship between the right people that has the wrong bond.
+fn near_miss(hierarchy: Hierarchy, gift: Gift, wanted: Meaning) -> Text? {
+  :relationship(requested) = wanted else return none
+  for tag in gift.tags.meanings {
+    if tag is :relationship(tagged) and tagged.members == requested.members {
+      return " {quote(hierarchy.label(tag))} is a {tagged.bond.name}, not a {requested.bond.name}."
+    }
+  }
+
+  none
+}
+
+fn describe_question(hierarchy: Hierarchy, question: Question) -> Text {
+  match question {
+    :story_tag(doubt) => "The story's {describe_doubt(hierarchy, doubt)}."
+    :request_tag(at, doubt) => "In request {at + 1}, the {describe_doubt(hierarchy, doubt)}."
+    :unwanted_tag(doubt) => "The unwanted {describe_doubt(hierarchy, doubt)}."
+    :requested_and_unwanted(theme) => {
+      "The story has {quote(hierarchy.label(theme))}, which is unwanted, but its request calls for it."
+    }
+    :no_requests => "The recipient has no requests."
+  }
+}
+
+fn describe_doubt(hierarchy: Hierarchy, doubt: Doubt) -> Text {
+  subject = "{doubt.expected.name} {quote(doubt.typed)}"
+  if doubt.candidates.is_empty() { return "{subject} isn't in the tag hierarchy" }
+  "{subject} could mean {list(hierarchy, doubt.candidates, "or")}"
+}
+
+// Lists meanings as in “A”, “B” and “C”.
+fn list(hierarchy: Hierarchy, meanings: [Meaning], conjunction: Str) -> Text {
+  var text = ""
+  for at, meaning in meanings {
+    if at > 0 {
+      text.add(if at == meanings.size - 1 { " {conjunction} " } else { ", " })
+    }
+
+    text.add(quote(hierarchy.label(meaning)))
+  }
+
+  text
+}
