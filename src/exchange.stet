@@ -1,6 +1,7 @@
 // The library's entry point. Build an Exchange once from the moderator's setup, and then check each
 // story that's submitted. Nothing here reads or writes a file.
 import json { Json }
+import ./announcement
 import ./hierarchy { Hierarchy }
 import ./judge { Gift, Verdict, Wishes }
 import ./names { Name }
@@ -17,7 +18,14 @@ pub data Request { fandoms: List<Text>, tags: List<Text> = [] }
 
 pub data Story { writer: Name, recipient: Text, words: Size, fandoms: List<Text>, tags: List<Text> }
 
-pub data Review { verdict: Verdict, note_for_writer: Text, questions_for_moderator: List<Text> }
+// Only `message_for_recipient` may be shown to the recipient. It's none unless the gift is
+// accepted.
+pub data Review {
+  verdict: Verdict,
+  note_for_writer: Text,
+  questions_for_moderator: List<Text>,
+  message_for_recipient: Text? = none,
+}
 
 pub Setup is Json
 pub Story is Json
@@ -64,7 +72,13 @@ pub fn Exchange.check(self, story: Story) -> Review {
     verdict: findings.verdict(),
     note_for_writer: notes.for_writer(@hierarchy, gift, findings),
     questions_for_moderator: notes.for_moderator(@hierarchy, findings),
+    message_for_recipient: findings.accepted_for().map(at => @announce(wishes.requests[at], story)),
   }
+}
+
+fn Exchange.announce(self, request: tags.Tags, story: Story) -> Text {
+  fandoms = request.meanings.filter(meaning => meaning is :fandom(_))
+  announcement.write(fandoms.map(fandom => @hierarchy.label(fandom)), story.words, story.writer)
 }
 
 fn misaddressed(problem: Str) -> Review {

@@ -83,3 +83,15 @@ test "a recipient can't be listed twice" {
     Recipient { ..juniper(), name: "juniper" },
   ]) fails Error.repeated_recipient("juniper")
 }
+
+test "a recipient only hears of an accepted gift" {
+  expect review(story_with(["Sam & Mira"])).message_for_recipient
+    == "Your gift is ready: a story of 1,200 words, set in Harbor Lights."
+  expect review(story_with([each("Sam/Mira", "Spiders")])).message_for_recipient is none
+}
+
+test "the message never has the writer's name, whatever it is" (writer: Name) {
+  result = review(Story { ..story_with(["Sam & Mira"]), writer })
+  expect (result.message_for_recipient is none) == (names.key(writer) == "juniper")
+  if result.message_for_recipient is some(message) { expect not message.contains(writer) }
+}

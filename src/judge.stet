@@ -25,14 +25,14 @@ pub type Question =
 
 pub type Verdict = accept | revise | ask_moderator
 
+// Returns the position of the request that the gift is accepted for, or none if it isn't accepted.
+pub fn Findings.accepted_for(self) -> Size? {
+  if @faults.is_empty() and @questions.is_empty() { @filled } else { none }
+}
+
 pub fn Findings.verdict(self) -> Verdict {
-  if not @faults.is_empty() {
-    :revise
-  } else if @questions.is_empty() and @filled is not none {
-    :accept
-  } else {
-    :ask_moderator
-  }
+  if @accepted_for() is not none { return :accept }
+  if @faults.is_empty() { :ask_moderator } else { :revise }
 }
 
 pub fn examine(hierarchy: Hierarchy, min_words: Size, wishes: Wishes, gift: Gift) -> Findings {

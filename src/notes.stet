@@ -32,13 +32,14 @@ pub fn word_count(words: Size) -> Text {
 }
 
 fn opening(findings: Findings) -> Text {
-  match findings.verdict() {
-    :accept => {
-      filled = findings.filled else panic("an accepted gift fills a request")
-      "Your story is accepted. It fills request {filled + 1}. Thank you!"
-    }
-    :revise => "Please revise your story and send it again."
-    :ask_moderator => please_wait
+  if findings.accepted_for() is some(at) {
+    return "Your story is accepted. It fills request {at + 1}. Thank you!"
+  }
+
+  if findings.verdict() is :revise {
+    "Please revise your story and send it again."
+  } else {
+    please_wait
   }
 }
 
