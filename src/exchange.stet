@@ -29,6 +29,7 @@ pub data Review {
 
 pub Setup is Json
 pub Story is Json
+pub Review is Json
 
 // A mistake in the setup, which the moderator has to mend before any story can be checked.
 pub type Error = in_hierarchy(hierarchy.Error) | repeated_recipient(Text)
