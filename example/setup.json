@@ -13,6 +13,7 @@
       },
       {"name": "Starfall", "characters": [{"name": "Sam"}, {"name": "Vega"}]}
     ],
+    "relationships": [{"name": "Sam Reyes/Mira Holt", "synonyms": ["Samira"]}],
     "themes": [
       {"name": "Character Death"},
       {"name": "Drowning", "broader": ["Character Death"]},

@@ -2,7 +2,7 @@
   {"writer": "Quill", "recipient": "Juniper", "words": 2400,
    "fandoms": ["HL"], "tags": ["Jo/Mira/Sam", "Baking"]},
   {"writer": "Wren", "recipient": "Quill", "words": 1800,
-   "fandoms": ["HL"], "tags": ["Sam/Mira", "Jo", "H/C", "Drowning"]},
+   "fandoms": ["HL"], "tags": ["Samira", "Jo", "H/C", "Drowning"]},
   {"writer": "Juniper", "recipient": "Wren", "words": 1200,
    "fandoms": ["Starfall", "HL"], "tags": ["Vega & Sam"]}
 ]

@@ -1,12 +1,16 @@
 // The moderator's tag hierarchy: what each spelling can mean, and what each meaning implies.
 import graph
 import json { Json }
-import ./meaning { Bond, Character, Meaning }
+import ./meaning { Bond, Character, Meaning, Relationship }
 import ./names { Name }
 import ./notation { tag_key }
 
 // The hierarchy as the moderator writes it.
-pub data Definitions { fandoms: List<FandomEntry> = [], themes: List<ThemeEntry> = [] }
+pub data Definitions {
+  fandoms: List<FandomEntry> = [],
+  relationships: List<RelationshipEntry> = [],
+  themes: List<ThemeEntry> = [],
+}
 
 pub data FandomEntry {
   name: Name,
@@ -17,10 +21,18 @@ pub data FandomEntry {
 pub data CharacterEntry { name: Name, synonyms: List<Name> = [] }
 pub data ThemeEntry { name: Name, synonyms: List<Name> = [], broader: List<Name> = [] }
 
+// A relationship only has to be listed to give it nicknames, such as "Samira" for "Sam/Mira".
+pub data RelationshipEntry { name: Name, synonyms: List<Name> }
+
 pub Definitions is Json
 
 // A mistake in the definitions. Checking stories in spite of one could let an unwanted theme by.
-pub type Error = name_taken(Text) | unclear_broader(theme: Text, broader: Text) | cycle(List<Text>)
+pub type Error =
+  | name_taken(Text)
+  | unclear_broader(theme: Text, broader: Text)
+  | cycle(List<Text>)
+  | unclear_relationship(Text)
+  | misleading_synonym(Text)
 
 pub fn Error.message(self) -> Text {
   match self {
@@ -28,6 +40,9 @@ pub fn Error.message(self) -> Text {
     :unclear_broader(theme, broader) =>
       "“{theme}” is under “{broader}”, which doesn't name exactly one theme"
     :cycle(themes) => "these themes are beneath themselves: {themes.join(", ")}"
+    :unclear_relationship(name) =>
+      "“{name}” has to join two or more characters with / or &, and name each one clearly"
+    :misleading_synonym(synonym) => "the synonym “{synonym}” reads as another relationship"
   }
 }
 
@@ -53,6 +68,7 @@ pub type Hierarchy {
 pub fn Hierarchy.new(definitions: Definitions) -> Hierarchy {
   var hierarchy = Hierarchy {}
   hierarchy.add_fandoms(definitions.fandoms)
+  for entry in definitions.relationships { hierarchy.add_relationship(entry) }
   hierarchy.add_themes(definitions.themes)
   for bond in Bond.all {
     hierarchy.bond_themes[bond] = hierarchy.themes_named(bond.name)
@@ -128,6 +144,29 @@ fn Hierarchy.add_characters(edit self, fandom: FandomEntry) {
 }
 
 fn with_fandom(name: Str, fandom: Str) -> Text { "{name} ({fandom})" }
+
+fn Hierarchy.add_relationship(edit self, entry: RelationshipEntry) {
+  joined = notation.split(entry.name) else fail Error.unclear_relationship(entry.name)
+  var members = List<Character>()
+  for part in joined.parts {
+    found = @characters_named(part)
+    [:character(member)] = found else fail Error.unclear_relationship(entry.name)
+    members.push(member)
+  }
+
+  relationship = Relationship(joined.bond, members)
+  for synonym in entry.synonyms {
+    if @misleads(synonym, relationship) { fail Error.misleading_synonym(synonym) }
+    @tags.add([synonym], :relationship(copy relationship))
+  }
+}
+
+// A synonym mustn't turn "Sam & Mira" into a romance, or "Sam/Mira" into a larger one.
+fn Hierarchy.misleads(self, synonym: Str, relationship: Relationship) -> Bool {
+  joined = notation.split(synonym) else return false
+  joined.parts.all(part => not @characters_named(part).is_empty())
+    and (joined.bond != relationship.bond or joined.parts.size != relationship.members.size)
+}
 
 fn Hierarchy.add_themes(edit self, themes: [ThemeEntry]) {
   check_main_names(themes.map(theme => theme.spellings()))

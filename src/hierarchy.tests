@@ -60,3 +60,22 @@ test "a main name belongs to one fandom, or to one character in it" {
     `{"fandoms": [{"name": "A", "characters": [{"name": "B"}, {"name": "B"}]}]}`
   ) fails Error.name_taken("B")
 }
+
+fn with_nickname(name: Name, synonym: Name) -> Hierarchy {
+  definitions = json.decode_strict<Definitions>(sample.sample_json)
+  Hierarchy(Definitions {
+    ..definitions,
+    relationships: [RelationshipEntry { name, synonyms: [synonym] }],
+  })
+}
+
+test "a listed relationship has to be clear" {
+  name: Name = each("Jo", "Jo/Zed", "Jo/Sam")
+  expect with_nickname(name, "X") fails Error.unclear_relationship(name)
+}
+
+test "a synonym can't change a relationship's bond or size" {
+  synonym: Name = each("Jo & Ben", "Jo/Ben/Mira")
+  expect with_nickname("Jo/Ben", synonym) fails Error.misleading_synonym(synonym)
+  expect with_nickname("Jo/Ben", "Salt & Pepper").tags_named("salt&pepper").size == 1
+}

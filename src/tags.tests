@@ -98,3 +98,13 @@ test "a relationship implies its members, and only a romance implies Romance" {
   expect implied[0] == ["Jo/Mira Holt", "Jo", "Mira Holt", "Love Story"]
   expect implied[1] == ["Jo & Mira Holt", "Jo", "Mira Holt"]
 }
+
+test "a relationship can be tagged by a nickname, whose parts may be in any order" {
+  expect reading([], [each("samira", "Captain/Doc", "Doc / Captain")]) == ["Mira Holt/Sam Reyes"]
+}
+
+test "the fandom says which of two relationships a nickname means" {
+  expect reading(["HL"], ["The Flagship"]) == ["Harbor Lights", "Mira Holt/Sam Reyes"]
+  expect reading([], ["The Flagship"])
+    == ["The Flagship? Mira Holt/Sam Reyes | Sam (Starfall)/Starfall"]
+}

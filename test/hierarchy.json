@@ -16,6 +16,10 @@
       "characters": [{"name": "Sam"}, {"name": "Starfall"}, {"name": "Death"}]
     }
   ],
+  "relationships": [
+    {"name": "Sam Reyes/Mira", "synonyms": ["Samira", "Captain/Doc", "The Flagship"]},
+    {"name": "Sam (Starfall)/Starfall", "synonyms": ["The Flagship"]}
+  ],
   "themes": [
     {"name": "Character Death", "synonyms": ["Death", "CD"]},
     {"name": "Peril at Sea"},
