@@ -55,12 +55,13 @@ fn Index.add(edit self, spellings: [Text], meaning: Meaning) {
   }
 }
 
-fn Index.find(self, typed: Str) -> List<Meaning> { @by_key.get(tag_key(typed)) else [] }
+fn Index.find(self, typed: Str) -> [Meaning] { @by_key.get(tag_key(typed)) else [] }
 
 // Fandoms are tagged in a list of their own, so one may be named after its main character.
 pub type Hierarchy {
   fandoms: Index = Index {},
   tags: Index = Index {},
+  characters: Index = Index {},  // They're in `tags` too.
   broader: Map<Text, List<Meaning>> = Map(),
   bond_themes: Map<Bond, List<Meaning>> = Map(),
 }
@@ -77,27 +78,23 @@ pub fn Hierarchy.new(definitions: Definitions) -> Hierarchy {
   hierarchy
 }
 
-pub fn Hierarchy.fandoms_named(self, typed: Str) -> List<Meaning> { @fandoms.find(typed) }
+pub fn Hierarchy.fandoms_named(self, typed: Str) -> [Meaning] { @fandoms.find(typed) }
 
 // Returns everything but the fandoms that has this spelling.
-pub fn Hierarchy.tags_named(self, typed: Str) -> List<Meaning> { @tags.find(typed) }
+pub fn Hierarchy.tags_named(self, typed: Str) -> [Meaning] { @tags.find(typed) }
 
 pub fn Hierarchy.themes_named(self, typed: Str) -> List<Meaning> {
   @tags_named(typed).filter(meaning => meaning is :theme(_))
 }
 
-pub fn Hierarchy.characters_named(self, typed: Str) -> List<Meaning> {
-  @tags_named(typed).filter(meaning => meaning is :character(_))
-}
+pub fn Hierarchy.characters_named(self, typed: Str) -> [Meaning] { @characters.find(typed) }
 
 // Returns the name to show people. A character's has its fandom too, if the name alone is shared.
 pub fn Hierarchy.label(self, meaning: Meaning) -> Text {
   match meaning {
     :fandom(name) | :theme(name) => name
-    :character(Character { name, fandom }) => if @tags_named(name).size == 1 {
-      name
-    } else {
-      with_fandom(name, fandom)
+    :character(Character { name, fandom }) => {
+      if @tags_named(name).size == 1 { name } else { with_fandom(name, fandom) }
     }
     :relationship(relationship) => {
       relationship.members.map(member => @label(:character(member))).join(relationship.bond.sign)
@@ -136,10 +133,13 @@ fn Hierarchy.add_characters(edit self, fandom: FandomEntry) {
   check_main_names(fandom.characters.map(entry => entry.spellings()))
   for entry in fandom.characters {
     character = Meaning.character(Character { name: entry.name, fandom: fandom.name })
-    @tags.add(entry.spellings(), character)
+    var spellings = entry.spellings()
     for fandom_name in fandom.spellings() {
-      @tags.add(entry.spellings().map(name => with_fandom(name, fandom_name)), character)
+      spellings.append(entry.spellings().map(name => with_fandom(name, fandom_name)))
     }
+
+    @tags.add(spellings, character)
+    @characters.add(spellings, character)
   }
 }
 
