@@ -62,8 +62,8 @@ pub type Hierarchy {
   fandoms: Index = Index {},
   tags: Index = Index {},
   characters: Index = Index {},  // They're in `tags` too.
-  broader: Map<Text, List<Meaning>> = Map(),
-  bond_themes: Map<Bond, List<Meaning>> = Map(),
+  broader: Map<Text, List<Text>> = Map(),
+  bond_themes: Map<Bond, List<Text>> = Map(),
 }
 
 pub fn Hierarchy.new(definitions: Definitions) -> Hierarchy {
@@ -72,7 +72,8 @@ pub fn Hierarchy.new(definitions: Definitions) -> Hierarchy {
   for entry in definitions.relationships { hierarchy.add_relationship(entry) }
   hierarchy.add_themes(definitions.themes)
   for bond in Bond.all {
-    hierarchy.bond_themes[bond] = hierarchy.themes_named(bond.name)
+    hierarchy.bond_themes[bond] =
+      hierarchy.themes_named(bond.name).map(theme => hierarchy.label(theme))
   }
 
   hierarchy
@@ -102,22 +103,56 @@ pub fn Hierarchy.label(self, meaning: Meaning) -> Text {
   }
 }
 
-// Returns all that a story has if it has these meanings, beginning with themselves.
-pub fn Hierarchy.implied_by(self, meanings: [Meaning]) -> Set<Meaning> {
-  graph.reachable(meanings, meaning => @directly_implied_by(meaning))
+// Whether having `narrow` means having `broad`, in one step. A relationship implies its members,
+// and a romance counts as the theme "Romance". Nothing implies a relationship, not even a larger
+// one.
+pub spec fn Hierarchy.implies(self, narrow: Meaning, broad: Meaning) -> Bool {
+  match (narrow, broad) {
+    (:theme(name), :theme(above)) => @broader.get(name) is some(listed) and listed.has(above)
+    (:relationship(relationship), :theme(above)) => {
+      @bond_themes.get(relationship.bond) is some(listed) and listed.has(above)
+    }
+    (:relationship(relationship), :character(member)) => relationship.members.has(member)
+    else => false
+  }
 }
 
-fn Hierarchy.directly_implied_by(self, meaning: Meaning) -> List<Meaning> {
-  match meaning {
-    :theme(name) => @broader.get(name) else []
-    // A romance counts as the theme "Romance", for those who ask for that or don't want it. It
-    // implies no other relationship, not even between some of the same people.
-    :relationship(relationship) => {
-      themes = @bond_themes.get(relationship.bond) else []
-      relationship.members.map(member => Meaning.character(member)) + themes
+// Returns all that a story has if it has these meanings, beginning with themselves.
+pub fn Hierarchy.implied_by(self, meanings: [Meaning]) -> Set<Meaning> {
+  claim every meaning in meanings { result.has(meaning) }
+  claim every narrow: Meaning {
+    every broad: Meaning {
+      if result.has(narrow) and @implies(narrow, broad) { result.has(broad) }
     }
-    :fandom(_) | :character(_) => []
   }
+
+  claim every broad: Meaning {
+    if result.has(broad) {
+      meanings.has(broad) or any narrow in result.keys() { @implies(narrow, broad) }
+    }
+  }
+
+  parts = meanings.flat_map(meaning => @parts_of(meaning))
+  graph.reachable(meanings + parts, meaning => @themes_above(meaning))
+}
+
+fn Hierarchy.parts_of(self, meaning: Meaning) -> List<Meaning> {
+  claim every part: Meaning {
+    result.has(part) == (meaning is :relationship(_) and @implies(meaning, part))
+  }
+
+  :relationship(relationship) = meaning else return []
+  themes = (@bond_themes.get(relationship.bond) else []).map(theme => Meaning.theme(theme))
+  relationship.members.map(member => Meaning.character(member)) + themes
+}
+
+fn Hierarchy.themes_above(self, meaning: Meaning) -> List<Meaning> {
+  claim every broad: Meaning {
+    result.has(broad) == (meaning is :theme(_) and @implies(meaning, broad))
+  }
+
+  :theme(name) = meaning else return []
+  (@broader.get(name) else []).map(theme => Meaning.theme(theme))
 }
 
 fn Hierarchy.add_fandoms(edit self, fandoms: [FandomEntry]) {
@@ -177,7 +212,7 @@ fn Hierarchy.add_themes(edit self, themes: [ThemeEntry]) {
     for typed in theme.broader {
       found = @themes_named(typed)
       [:theme(broader)] = found else fail Error.unclear_broader(theme.name, typed)
-      @broader.get_or_insert(theme.name, []).push(:theme(broader))
+      @broader.get_or_insert(theme.name, []).push(broader)
       links.push((theme.name, broader))
     }
   }

@@ -20,3 +20,14 @@ pub type Relationship { pub readonly bond: Bond, pub readonly members: List<Char
 pub fn Relationship.new(bond: Bond, members: [Character]) -> Relationship {
   Relationship { bond, members: members.sorted() }
 }
+
+// The order of the characters changes nothing, while the bond and who's in it always do.
+pub proof fn only_bond_and_members_count(
+  bond: Bond,
+  members: [Character],
+  other_bond: Bond,
+  others: [Character],
+) {
+  claim (Relationship(bond, members) == Relationship(other_bond, others))
+    == (bond == other_bond and is_permutation(members, others))
+}
