@@ -60,6 +60,23 @@ pub fn Exchange.new(setup: Setup) -> Exchange {
 }
 
 pub fn Exchange.check(self, story: Story) -> Review {
+  claim (result.message_for_recipient is not none) == (result.verdict is :accept)
+  claim if result.message_for_recipient is some(message) {
+    not message.contains(story.writer) and not names.key(message).contains(names.key(story.writer))
+  }
+
+  // The verdict is the judge's, for this story and the wishes of its own recipient.
+  claim if @wishes.get(names.key(story.recipient)) is some(wished)
+      and names.key(story.recipient) != names.key(story.writer) {
+    result.verdict
+      == judge.examine(@hierarchy, @min_words, wished, Gift {
+        words: story.words,
+        tags: tags.read(@hierarchy, story.fandoms, story.tags),
+      }).verdict()
+  } else {
+    result.verdict is :ask_moderator
+  }
+
   recipient = names.key(story.recipient)
   wishes = @wishes.get(recipient)
     else return misaddressed("{quote(story.recipient)} isn't a recipient in this exchange.")

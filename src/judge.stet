@@ -27,8 +27,10 @@ pub type Verdict = accept | revise | ask_moderator
 
 // Returns the position of the request that the gift is accepted for, or none if it isn't accepted.
 pub fn Findings.accepted_for(self) -> Size? {
-  if @faults.is_empty() and @questions.is_empty() { @filled } else { none }
+  if @is_clean() { @filled } else { none }
 }
+
+fn Findings.is_clean(self) -> Bool { @faults.is_empty() and @questions.is_empty() }
 
 pub fn Findings.verdict(self) -> Verdict {
   if @accepted_for() is not none { return :accept }
@@ -36,6 +38,15 @@ pub fn Findings.verdict(self) -> Verdict {
 }
 
 pub fn examine(hierarchy: Hierarchy, min_words: Size, wishes: Wishes, gift: Gift) -> Findings {
+  spec present = hierarchy.implied_by(gift.tags.meanings)
+  claim (result.verdict() is :accept)
+    == (gift.words >= min_words
+      and is_free_of(present, gift.tags.doubts, wishes.unwanted)
+      and any request in wishes.requests { has_all_of(present, request) })
+  claim if result.accepted_for() is some(at) {
+    at < wishes.requests.size and has_all_of(present, wishes.requests[at])
+  }
+
   contents = Contents {
     certain: hierarchy.implied_by(gift.tags.meanings),
     doubts: gift.tags.doubts,
@@ -58,6 +69,12 @@ pub fn examine(hierarchy: Hierarchy, min_words: Size, wishes: Wishes, gift: Gift
 }
 
 fn Findings.check_unwanted(edit self, hierarchy: Hierarchy, wishes: Wishes, contents: Contents) {
+  claim @filled == old @filled
+  claim @is_clean()
+    == ((old self).is_clean()
+      and wishes.unwanted.doubts.is_empty()
+      and every theme in wishes.unwanted.meanings { not contents.certain.has(theme) })
+
   for theme in wishes.unwanted.meanings {
     if not contents.certain.has(theme) { continue }
 
@@ -108,4 +125,44 @@ fn Contents.might_add(self, wanted: Meaning) -> Bool {
 
 fn Contents.missing_from(self, request: Tags) -> List<Meaning> {
   request.meanings.filter(wanted => not @certain.has(wanted))
+}
+
+// The terms of the claims. `present` is all that a story's clear tags imply.
+
+spec fn has_all_of(present: Set<Meaning>, request: Tags) -> Bool {
+  request.doubts.size == 0 and every wanted in request.meanings { present.has(wanted) }
+}
+
+spec fn is_free_of(present: Set<Meaning>, story_doubts: [Doubt], unwanted: Tags) -> Bool {
+  unwanted.doubts.size == 0
+    and every theme in unwanted.meanings { not present.has(theme) and story_doubts.size == 0 }
+}
+
+spec fn leads_up(hierarchy: Hierarchy, chain: [Meaning]) -> Bool {
+  chain.size > 0 and every i in 1..chain.size { hierarchy.implies(chain[i - 1], chain[i]) }
+}
+
+// However many levels lie between a story's tag and an unwanted theme, the story isn't accepted.
+pub proof fn nothing_beneath_an_unwanted_theme_is_accepted(
+  hierarchy: Hierarchy,
+  min_words: Size,
+  wishes: Wishes,
+  gift: Gift,
+  chain: [Meaning],
+) {
+  require leads_up(hierarchy, chain)
+  require gift.tags.meanings.has(chain[0]), wishes.unwanted.meanings.has(chain[chain.size - 1])
+  claim examine(hierarchy, min_words, wishes, gift).verdict() is not :accept
+
+  present = hierarchy.implied_by(gift.tags.meanings)
+  prove every i in 0..chain.size { present.has(chain[i]) }
+}
+
+// Nothing stands in for a requested relationship or fandom. The story has to be tagged with it.
+pub proof fn no_stand_ins(hierarchy: Hierarchy, min_words: Size, wishes: Wishes, gift: Gift) {
+  claim if examine(hierarchy, min_words, wishes, gift).accepted_for() is some(at) {
+    every wanted in wishes.requests[at].meanings {
+      if wanted is :relationship(_) | :fandom(_) { gift.tags.meanings.has(wanted) }
+    }
+  }
 }
