@@ -73,8 +73,11 @@ fn World.expected_verdict(self) -> Verdict {
 
 type Style = plain | synonyms | reversed | rotated
 
+// It's the name backward, so that synonyms sort in another order than main names.
+fn synonym(name: Str) -> Text { name.bytes.reversed().utf8_lossy() }
+
 fn spell_name(name: Str, style: Style) -> Text {
-  if style is :synonyms { " AKA  {name.upper_ascii()}" } else { name }
+  if style is :synonyms { " {synonym(name).upper_ascii()}" } else { name }
 }
 
 fn spell_group(group: [Person], sign: Str, style: Style) -> Text {
@@ -99,12 +102,12 @@ fn spell(tag: Tag, style: Style) -> Text {
 // Both fandoms have the same cast, so every character's name is shared.
 fn World.definitions(self) -> Definitions {
   characters =
-    Person.all.map(person => CharacterEntry { name: person.name, synonyms: ["aka {person.name}"] })
+    Person.all.map(person => CharacterEntry { name: person.name, synonyms: [synonym(person.name)] })
   Definitions {
     fandoms: [FandomEntry { name: "There", characters }, FandomEntry { name: "Here", characters }],
     themes: Theme.all.map(theme => ThemeEntry {
       name: theme.name,
-      synonyms: ["aka {theme.name}"],
+      synonyms: [synonym(theme.name)],
       broader: @parents(theme).map(parent => parent.name),
     }),
   }
