@@ -21,3 +21,30 @@
 6. The checker never guesses. If an unknown tag or a shared name could change the verdict, the
    moderator is asked.
 7. A story that's long enough, fills a request and has nothing unwanted or unclear is accepted.
+
+## Other rules
+- Tags and members' names are compared without regard to case, spacing, invisible characters or the
+  shape of an apostrophe. Accents count.
+- Blank tags are ignored. A blank name in the hierarchy, or for a writer or a listed recipient, is
+  refused.
+- A tag that the hierarchy lists, such as "Hurt/Comfort", is never read as a relationship. The order
+  of its parts doesn't matter either.
+- A / or & inside parentheses is part of a name. A tag that mixes the two signs is split at the /.
+- A character may appear twice in a relationship, so "Sam/Sam/Jo" isn't "Sam/Jo".
+- A character from another fandom may be tagged, if the name is clear. If any of a story's fandoms
+  is unclear, none of them settles a shared name.
+- An unclear fandom might be any fandom, and any other unclear tag might be any character,
+  relationship or theme. Either kind might be an unwanted theme.
+- A fault that's certain means "revise", even if there are questions too. The moderator still sees
+  those.
+- If a story fills several requests, it's accepted for the first. A request with no fandoms and no
+  tags is filled by any story.
+- A story goes to the moderator if its recipient is unknown or is its own writer. So does an
+  otherwise sound one whose recipient has no requests.
+- Each story is checked alone. Nothing looks for a member who has no gift, or has two.
+- A recipient's message gives the story's length and the request's fandoms. If the writer's name
+  happens to be in that, even within a word, it's "You have a gift!", or failing that "🎁".
+- A setup is refused if a recipient is listed twice, a theme is beneath itself, a broader theme or a
+  listed relationship is unclear, or a nickname reads as a relationship of another bond or size.
+- Entries may share a synonym. But a setup is refused if a main name is also a name or a synonym of
+  another theme, another fandom, or another character in the same fandom.
