@@ -34,7 +34,8 @@
 - A character from another fandom may be tagged, if the name is clear. If any of a story's fandoms
   is unclear, none of them settles a shared name.
 - An unclear fandom might be any fandom, and any other unclear tag might be any character,
-  relationship or theme. Either kind might be an unwanted theme.
+  relationship or theme. Either kind might be an unwanted theme. So a story with an unwanted theme
+  goes to the moderator if it might fill a request that has an unclear tag.
 - A fault that's certain means "revise", even if there are questions too. The moderator still sees
   those.
 - If a story fills several requests, it's accepted for the first. A request with no fandoms and no

@@ -70,6 +70,22 @@ test "only the moderator hears of problems in a sign-up" {
   ]
 }
 
+test "the moderator hears which unclear tag may call for an unwanted theme" {
+  // They hear of it once, whether or not the story fills the other request.
+  requests: List<Request> = [
+    Request { fandoms: ["HL"], tags: [each("Jo", "Ben")] },
+    Request { fandoms: ["HL"], tags: ["Drownin"] },
+  ]
+
+  exchange = exchange_of([Recipient { name: "Juniper", requests, unwanted: ["Death"] }])
+  result = exchange.check(story_with(["Jo", "Drowning"]))
+  expect result.note_for_writer == notes.please_wait
+  expect result.questions_for_moderator == [
+    "The story has “Character Death”, which is unwanted, but an unclear request may call for it.",
+    "In request 2, the tag “Drownin” isn't in the tag hierarchy.",
+  ]
+}
+
 test "a story for a stranger, or for its own writer, goes to the moderator" {
   story = story_with(["Sam & Mira"])
   expect review(Story { ..story, recipient: "Juno" })

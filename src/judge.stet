@@ -21,6 +21,7 @@ pub type Question =
   | request_tag(request: Size, Doubt)
   | unwanted_tag(Doubt)
   | requested_and_unwanted(theme: Meaning)
+  | perhaps_requested(theme: Meaning)
   | no_requests
 
 pub type Verdict = accept | revise | ask_moderator
@@ -57,7 +58,11 @@ pub fn examine(hierarchy: Hierarchy, min_words: Size, wishes: Wishes, gift: Gift
 
   if gift.words < min_words { findings.faults.push(:too_short(gift.words, min_words)) }
   findings.check_unwanted(hierarchy, wishes, contents)
-  if filled is none { findings.explain_unfilled(wishes.requests, contents) }
+  if filled is none {
+    findings.explain_unfilled(wishes.requests, contents)
+  } else if findings.questions.any(question => question is :perhaps_requested(_)) {
+    findings.ask_about(wishes.requests, contents)
+  }
 
   might_be_unwanted = not wishes.unwanted.meanings.is_empty()
   might_fill = filled is none and wishes.requests.any(request => contents.might_fill(request))
@@ -78,13 +83,15 @@ fn Findings.check_unwanted(edit self, hierarchy: Hierarchy, wishes: Wishes, cont
   for theme in wishes.unwanted.meanings {
     if not contents.certain.has(theme) { continue }
 
-    // The writer can't be blamed for a theme that their request calls for.
+    // The writer can't be blamed for a theme that their request calls for, or may turn out to.
     was_requested = wishes.requests.any(request => {
       contents.might_fill(request) and hierarchy.implied_by(request.meanings).has(theme)
     })
 
     if was_requested {
       @questions.push(:requested_and_unwanted(theme))
+    } else if wishes.requests.any(request => contents.might_fill_unclear(request)) {
+      @questions.push(:perhaps_requested(theme))
     } else {
       @faults.push(:unwanted(theme))
     }
@@ -99,10 +106,15 @@ fn Findings.explain_unfilled(edit self, requests: [Tags], contents: Contents) {
   } else if not requests.any(request => contents.might_fill(request)) {
     @faults.push(:unfilled(requests.map(request => contents.missing_from(request))))
   } else {
-    for at, request in requests {
-      if contents.might_fill(request) {
-        @questions.append(request.doubts.map(doubt => Question.request_tag(at, doubt)))
-      }
+    @ask_about(requests, contents)
+  }
+}
+
+// Asks about the unclear tags in each request that the story might fill.
+fn Findings.ask_about(edit self, requests: [Tags], contents: Contents) {
+  for at, request in requests {
+    if contents.might_fill(request) {
+      @questions.append(request.doubts.map(doubt => Question.request_tag(at, doubt)))
     }
   }
 }
@@ -116,6 +128,10 @@ fn Contents.fills(self, request: Tags) -> Bool {
 
 fn Contents.might_fill(self, request: Tags) -> Bool {
   request.meanings.all(wanted => @certain.has(wanted) or @might_add(wanted))
+}
+
+fn Contents.might_fill_unclear(self, request: Tags) -> Bool {
+  not request.doubts.is_empty() and @might_fill(request)
 }
 
 // Only an unclear fandom can turn out to be a fandom, and it can't turn out to be anything else.

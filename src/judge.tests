@@ -111,6 +111,16 @@ test "a theme that's both requested and unwanted goes to the moderator" {
   expect Case { ..case, story: ["Drowning", "Ben"] }.verdict() == :revise
 }
 
+test "an unwanted theme isn't a fault while an unclear request might call for it" {
+  case = Case { requests: [["Drownin"]], unwanted: ["Character Death"], story: ["Drowning"] }
+  expect case.verdict() == :ask_moderator
+  expect Case { ..case, requests: [["Drowning"]] }.verdict() == :ask_moderator
+
+  // The story has no Jo, so it can't fill this request, whatever the unknown tag means.
+  expect Case { ..case, requests: [["Drownin", "Jo"], []] }.findings().faults
+    == [:unwanted(:theme("Character Death"))]
+}
+
 test "a recipient with no requests goes to the moderator" {
   expect Case { requests: [] }.findings()
     == Findings { filled: none, faults: [], questions: [:no_requests] }

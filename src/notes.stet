@@ -104,6 +104,9 @@ fn describe_question(hierarchy: Hierarchy, question: Question) -> Text {
     :requested_and_unwanted(theme) => {
       "The story has {quote(hierarchy.label(theme))}, which is unwanted, but its request calls for it."
     }
+    :perhaps_requested(theme) => {
+      "The story has {quote(hierarchy.label(theme))}, which is unwanted, but an unclear request may call for it."
+    }
     :no_requests => "The recipient has no requests."
   }
 }
