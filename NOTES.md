@@ -15,7 +15,7 @@
 1. I'm never given a story that's tagged with a theme I don't want, or with any theme beneath it.
 2. An accepted story fills one of my requests completely. Pieces of several never add up to one.
 3. A friendship never stands in for a romance, or the reverse, and nor does a relationship with
-   someone added or left out.
+   someone added, left out or replaced.
 4. The order of the characters in a relationship changes nothing.
 5. A message for me never contains my writer's name.
 6. The checker never guesses. If an unknown tag or a shared name could change the verdict, the
@@ -46,6 +46,8 @@
 - A recipient's message gives the story's length and the request's fandoms. If the writer's name
   happens to be in that, even within a word, it's "You have a gift!", or failing that "🎁".
 - A setup is refused if a recipient is listed twice, a theme is beneath itself, a broader theme or a
-  listed relationship is unclear, or a nickname reads as a relationship of another bond or size.
+  listed relationship is unclear, or a nickname reads as a relationship of another bond or size, or
+  between other people. A nickname reads as a relationship if all of its parts are characters' names,
+  or if one is a name in a member's fandom.
 - Entries may share a synonym. But a setup is refused if a main name is also a name or a synonym of
   another theme, another fandom, or another character in the same fandom.

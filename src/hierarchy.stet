@@ -90,6 +90,8 @@ pub fn Hierarchy.themes_named(self, typed: Str) -> List<Meaning> {
 
 pub fn Hierarchy.characters_named(self, typed: Str) -> [Meaning] { @characters.find(typed) }
 
+pub fn Hierarchy.is_character(self, typed: Str) -> Bool { not @characters_named(typed).is_empty() }
+
 // Returns the name to show people. A character's has its fandom too, if the name alone is shared.
 pub fn Hierarchy.label(self, meaning: Meaning) -> Text {
   match meaning {
@@ -196,11 +198,39 @@ fn Hierarchy.add_relationship(edit self, entry: RelationshipEntry) {
   }
 }
 
-// A synonym mustn't turn "Sam & Mira" into a romance, or "Sam/Mira" into a larger one.
+// A synonym mustn't turn "Sam/Mira" into a friendship, a larger romance or "Jo/Mira".
 fn Hierarchy.misleads(self, synonym: Str, relationship: Relationship) -> Bool {
   joined = notation.split(synonym) else return false
-  joined.parts.all(part => not @characters_named(part).is_empty())
-    and (joined.bond != relationship.bond or joined.parts.size != relationship.members.size)
+  named = @names_among(joined.parts, relationship.members.map(member => member.fandom))
+  if named.is_empty() { return false }
+
+  joined.bond != relationship.bond
+    or joined.parts.size != relationship.members.size
+    or not @name_one_each(named, relationship.members)
+}
+
+// Returns the parts of a nickname that are characters' names. If some part isn't one, only the
+// casts of these fandoms count, so that a Pepper elsewhere doesn't rule out "Salt & Pepper".
+fn Hierarchy.names_among(self, parts: [Text], fandoms: [Text]) -> List<Text> {
+  if parts.all(part => @is_character(part)) { return parts }
+  parts.filter(part => @characters_named(part).any(meaning => {
+    meaning is :character(character) and fandoms.has(character.fandom)
+  }))
+}
+
+// Whether each name can stand for a member of its own. Some names may fit several members.
+fn Hierarchy.name_one_each(self, named: [Text], members: [Character]) -> Bool {
+  var fits = List<(Int, Int)>()
+  for name_at, name in named {
+    found = @characters_named(name)
+    for member_at, member in members {
+      if found.has(:character(member)) { fits.push((name_at, named.size + member_at)) }
+    }
+  }
+
+  network = graph.Network.undirected(named.size + members.size, fits) else return false
+  partners = network.maximum_matching()
+  partners[..named.size].all(partner => partner is not none)
 }
 
 fn Hierarchy.add_themes(edit self, themes: [ThemeEntry]) {

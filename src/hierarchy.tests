@@ -79,3 +79,23 @@ test "a synonym can't change a relationship's bond or size" {
   expect with_nickname("Jo/Ben", synonym) fails Error.misleading_synonym(synonym)
   expect with_nickname("Jo/Ben", "Salt & Pepper").tags_named("salt&pepper").size == 1
 }
+
+test "a synonym can't name other people" {
+  synonym: Name = each("Jo/Mira Holt", "Jo/Ben", "Sam (Starfall)/Mira", "Death/Starfall", "Jo/Doc")
+  expect with_nickname("Sam Reyes/Mira Holt", synonym) fails Error.misleading_synonym(synonym)
+}
+
+test "a synonym can't name one member in place of another" {
+  expect with_nickname("Jo/Mira", "Mira/Holt") fails Error.misleading_synonym("Mira/Holt")
+  expect with_nickname("Jo/Jo/Ben", "Jo/Ben/Ben") fails Error.misleading_synonym("Jo/Ben/Ben")
+}
+
+test "a synonym that names only one member still can't change the bond or the size" {
+  synonym: Name = each("Sam & Doc", "Sam/Doc/Captain")
+  expect with_nickname("Sam Reyes/Mira", synonym) fails Error.misleading_synonym(synonym)
+}
+
+test "a synonym may use any of its members' names, or a name from another fandom as a word" {
+  synonym: Name = each("Holt/Mira", "Holt/Holt", "Ben (HL)/Mira", "Ben/Doc", "Life & Death")
+  expect with_nickname("Ben/Mira", synonym).tags_named(synonym) is [:relationship(_)]
+}

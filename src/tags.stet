@@ -35,7 +35,7 @@ fn Tags.add_tag(edit self, hierarchy: Hierarchy, setting: Setting, typed: Str) {
   candidates = hierarchy.tags_named(typed)
   if candidates.is_empty()
       and notation.split(typed) is some(joined)
-      and joined.parts.any(part => not hierarchy.characters_named(part).is_empty()) {
+      and joined.parts.any(part => hierarchy.is_character(part)) {
     @add_relationship(hierarchy, setting, joined)
   } else {
     @add(typed, :tag, setting.narrow(candidates))
