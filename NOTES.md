@@ -8,6 +8,8 @@
   in that list sends the recipient's gift to the moderator.
 - **What if a request asks for something that its own recipient doesn't want?** No story could
   satisfy both, so one that fills that request goes to the moderator, and is never accepted.
+- **May a nickname settle a shared name?** Here it never does, since the writer may have meant the
+  other character. With two Holts in a fandom, "Sam/Holt" goes to the moderator even if it's listed.
 - **What does a recipient's message say?** The spec only says what it leaves out. It holds nothing
   that the writer typed, and is only made for an accepted gift.
 
@@ -27,8 +29,10 @@
   shape of an apostrophe. Accents count.
 - Blank tags are ignored. A blank name in the hierarchy, or for a writer or a listed recipient, is
   refused.
-- A tag that the hierarchy lists, such as "Hurt/Comfort", is never read as a relationship. The order
-  of its parts doesn't matter either.
+- A theme or a character that the hierarchy lists, such as "Hurt/Comfort", is never read as a
+  relationship. The order of its parts doesn't matter either.
+- A nickname that's made of characters' names alone is read by those names, as if it weren't listed.
+  One such as "Sam/Doc" is unclear in a story whose fandoms have another Sam, or aren't known.
 - A / or & inside parentheses is part of a name. A tag that mixes the two signs is split at the /.
 - A character may appear twice in a relationship, so "Sam/Sam/Jo" isn't "Sam/Jo".
 - A character from another fandom may be tagged, if the name is clear. If any of a story's fandoms

@@ -32,13 +32,13 @@ pub fn read_themes(hierarchy: Hierarchy, themes: [Text]) -> Tags {
 }
 
 fn Tags.add_tag(edit self, hierarchy: Hierarchy, setting: Setting, typed: Str) {
-  candidates = hierarchy.tags_named(typed)
-  if candidates.is_empty()
-      and notation.split(typed) is some(joined)
-      and joined.parts.any(part => hierarchy.is_character(part)) {
+  candidates = setting.narrow(hierarchy.tags_named(typed))
+  if notation.split(typed) is some(joined)
+      and joined.parts.any(part => hierarchy.is_character(part))
+      and candidates.all(listed => setting.sets_aside(hierarchy, listed, joined)) {
     @add_relationship(hierarchy, setting, joined)
   } else {
-    @add(typed, :tag, setting.narrow(candidates))
+    @add(typed, :tag, candidates)
   }
 }
 
@@ -91,4 +91,19 @@ fn Setting.allows(self, meaning: Meaning) -> Bool {
 
 fn Setting.has(self, character: Character) -> Bool {
   @fandoms.is_empty() or @fandoms.has(:fandom(character.fandom))
+}
+
+// A nickname never overrules the names in it. It's set aside if it's made of names alone, or if one
+// of them could mean someone else in this setting.
+fn Setting.sets_aside(
+  self,
+  hierarchy: Hierarchy,
+  listed: Meaning,
+  joined: notation.Joined,
+) -> Bool {
+  :relationship(nicknamed) = listed else return false
+  joined.parts.all(part => hierarchy.is_character(part))
+    or joined.parts.any(part => hierarchy.characters_named(part).any(named => {
+      named is :character(character) and @has(character) and not nicknamed.members.has(character)
+    }))
 }

@@ -1,8 +1,8 @@
+import ./hierarchy { CharacterEntry, Definitions, FandomEntry, RelationshipEntry }
 import ./sample { sample_hierarchy }
 
 // Lists the meanings' labels, and then each doubt as "typed? candidate | candidate".
-fn Tags.summary(self) -> List<Text> {
-  hierarchy = sample_hierarchy()
+fn Tags.summary(self, hierarchy: Hierarchy = sample_hierarchy()) -> List<Text> {
   @meanings.map(meaning => hierarchy.label(meaning)) + @doubts.map(doubt => {
     "{doubt.typed}?{doubt.candidates.map(meaning => " " + hierarchy.label(meaning)).join(" |")}"
   })
@@ -107,4 +107,47 @@ test "the fandom says which of two relationships a nickname means" {
   expect reading(["HL"], ["The Flagship"]) == ["Harbor Lights", "Mira Holt/Sam Reyes"]
   expect reading([], ["The Flagship"])
     == ["The Flagship? Mira Holt/Sam Reyes | Sam (Starfall)/Starfall"]
+}
+
+// Reads one tag where two fandoms each have a Sam and a Mira, and only one pair has nicknames.
+fn among_namesakes(fandoms: List<Text>, typed: Str) -> List<Text> {
+  characters: List<CharacterEntry> = [
+    CharacterEntry { name: "Sam" },
+    CharacterEntry { name: "Mira" },
+  ]
+  hierarchy = Hierarchy(Definitions {
+    fandoms: [
+      FandomEntry { name: "HL", characters },
+      FandomEntry { name: "Starfall", characters },
+      FandomEntry { name: "Moon" },
+    ],
+    relationships: [
+      RelationshipEntry { name: "Sam (HL)/Mira (HL)", synonyms: ["Sam/Mira", "Sam/Doc", "Samira"] },
+    ],
+  })
+
+  read(hierarchy, fandoms, [typed]).summary(hierarchy)[fandoms.size..]
+}
+
+test "a shared name in a nickname means the character from the story's own fandom" {
+  typed = each("Sam/Mira", "mira / sam")
+  expect among_namesakes(["HL"], typed) == ["Mira (HL)/Sam (HL)"]
+  expect among_namesakes(["Starfall"], typed) == ["Mira (Starfall)/Sam (Starfall)"]
+}
+
+test "a nickname doesn't settle a shared name that the fandoms leave open" {
+  fandoms: List<Text> = each(["HL", "Starfall"], ["Moon"], [])
+  expect among_namesakes(fandoms, "Sam/Mira")
+    == ["Mira? Mira (HL) | Mira (Starfall)", "Sam? Sam (HL) | Sam (Starfall)"]
+}
+
+test "a nickname with one name in it is a doubt where that could be someone else" {
+  expect among_namesakes([each("HL", "Moon")], "Sam/Doc") == ["Mira (HL)/Sam (HL)"]
+  expect among_namesakes(["Starfall"], "Sam/Doc") == ["Doc?"]
+  expect among_namesakes(["HL", "Starfall"], "Sam/Doc")
+    == ["Doc?", "Sam? Sam (HL) | Sam (Starfall)"]
+}
+
+test "a nickname with no name in it means the same in any fandom" {
+  expect among_namesakes([each("HL", "Starfall")], "Samira") == ["Mira (HL)/Sam (HL)"]
 }
