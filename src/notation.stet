@@ -17,25 +17,39 @@ pub fn tag_key(typed: Str) -> Text {
   joined.parts.map(part => names.key(part)).join(joined.bond.sign)
 }
 
-// A sign in parentheses is part of a name, as in "Sam (Dungeons & Dragons)".
-fn split_at(typed: Str, sign: Char, bond: Bond) -> Joined? {
-  var parts = List<Text>(), part = "", depth = 0
-  for c in typed.chars {
-    if c == sign and depth == 0 {
-      parts.push(replace(edit part, ""))
-      continue
-    }
+fn split_at(typed: Str, sign: u8, bond: Bond) -> Joined? {
+  cuts = find_signs(typed, sign)
+  if cuts.is_empty() { return none }
 
-    if c == '(' { depth += 1 } else if c == ')' and depth > 0 { depth -= 1 }
-    part.push_char(c)
+  var parts = List<Text>(), start = 0
+  for cut in cuts {
+    parts.push(names.tidy(typed[start..cut]))
+    start = cut + 1
   }
 
-  if parts.is_empty() { return none }
-  parts.push(part)
-  Joined { bond, parts: parts.map(each => names.tidy(each)).sorted_by(each => names.key(each)) }
+  parts.push(names.tidy(typed[start..]))
+  Joined { bond, parts: parts.sorted_by(each => names.key(each)) }
+}
+
+// A sign in parentheses is part of a name, as in "Sam (Dungeons & Dragons)". One that's never
+// closed hides nothing, or it would matter whether the name that has it came first or last.
+fn find_signs(typed: Str, sign: u8) -> List<Int> {
+  var found = List<Int>(), found_before_opening = List<Size>()
+  for at, byte in typed.bytes {
+    if byte == sign {
+      found.push(at)
+    } else if byte == '(' {
+      found_before_opening.push(found.size)
+    } else if byte == ')' and found_before_opening.pop() is some(count) {
+      found.truncate(count)
+    }
+  }
+
+  found
 }
 
 expect split("Sam") is none and split("Sam (Fate/Stars & Dust)") is none
 expect split("Sam / mira/Jo") == Joined { bond: :romance, parts: ["Jo", "mira", "Sam"] }
 expect split("Sam (A/B)&Jo") == Joined { bond: :friendship, parts: ["Jo", "Sam (A/B)"] }
 expect tag_key("Sam/Mira") == tag_key("MIRA / Sam") and tag_key("Sam/Mira") != tag_key("Sam & Mira")
+expect split("Sad :(/Jo (A/B)") == Joined { bond: :romance, parts: ["Jo (A/B)", "Sad :("] }
