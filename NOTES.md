@@ -54,4 +54,5 @@
   between other people. A nickname reads as a relationship if all of its parts are characters' names,
   or if one is a name in a member's fandom.
 - Entries may share a synonym. But a setup is refused if a main name is also a name or a synonym of
-  another theme, another fandom, or another character in the same fandom.
+  another theme, another fandom, or another character in the same fandom, or if two themes share
+  "Romance" or "Friendship".

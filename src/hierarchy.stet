@@ -33,6 +33,7 @@ pub type Error =
   | cycle(List<Text>)
   | unclear_relationship(Text)
   | misleading_synonym(Text)
+  | unclear_bond_theme(Bond)
 
 pub fn Error.message(self) -> Text {
   match self {
@@ -43,6 +44,8 @@ pub fn Error.message(self) -> Text {
     :unclear_relationship(name) =>
       "“{name}” has to join two or more characters with / or &, and name each one clearly"
     :misleading_synonym(synonym) => "the synonym “{synonym}” reads as another relationship"
+    :unclear_bond_theme(bond) =>
+      "“{bond.name}” names several themes, so it's unclear which one a {bond.name} counts as"
   }
 }
 
@@ -72,8 +75,9 @@ pub fn Hierarchy.new(definitions: Definitions) -> Hierarchy {
   for entry in definitions.relationships { hierarchy.add_relationship(entry) }
   hierarchy.add_themes(definitions.themes)
   for bond in Bond.all {
-    hierarchy.bond_themes[bond] =
-      hierarchy.themes_named(bond.name).map(theme => hierarchy.label(theme))
+    themes = hierarchy.themes_named(bond.name)
+    if themes.size > 1 { fail Error.unclear_bond_theme(bond) }
+    hierarchy.bond_themes[bond] = themes.map(theme => hierarchy.label(theme))
   }
 
   hierarchy

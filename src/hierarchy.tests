@@ -43,6 +43,16 @@ test "a broader theme has to be exactly one theme" {
   )
 }
 
+test "a romance or a friendship can't count as two themes" {
+  bond = each(Bond.all)
+  themes: List<ThemeEntry> = [
+    ThemeEntry { name: "Love Story", synonyms: [bond.name] },
+    ThemeEntry { name: "Knights and Quests", synonyms: [bond.name] },
+  ]
+
+  expect Hierarchy(Definitions { themes }) fails Error.unclear_bond_theme(bond)
+}
+
 test "a theme can't be beneath itself" {
   expect with_themes(`{"name": "A", "broader": ["A"]}`) fails Error.cycle(["A"])
   expect with_themes(
