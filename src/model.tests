@@ -1,35 +1,86 @@
 // Compares the whole library, from typed tags to the verdict, with a plain model of the spec. The
 // world is tiny, so that generated requests and stories often overlap.
 import ./exchange { Exchange, Recipient, Request, Review, Setup, Story }
-import ./hierarchy { CharacterEntry, Definitions, FandomEntry, ThemeEntry }
+import ./hierarchy { CharacterEntry, Definitions, FandomEntry, RelationshipEntry, ThemeEntry }
 import ./judge { Verdict }
 
 type Theme = angst | grief | loss | peril
-type Person = sam | mira | jo
-type Group = List<Person> where 2 <= it.size <= 3
-type Tag = theme(Theme) | person(Person) | romance(Group) | friendship(Group)
+type Show = here | there | moon
+
+// Two shows each have a Sam and a Mira, and the third has no cast of its own.
+table Person | called: Str | home: Show {
+  sam        | "Sam"       | :here
+  mira       | "Mira"      | :here
+  jo         | "Jo"        | :here
+  other_sam  | "Sam"       | :there
+  other_mira | "Mira"      | :there
+  vega       | "Vega"      | :there
+}
+
+// A person's name, which is followed by their show if `says_show` is set.
+data Mention { person: Person, says_show: Bool }
+
+type Bond = romance | friendship
+type Group = List<Mention> where 2 <= it.size <= 3
+type Tag = theme(Theme) | person(Mention) | relationship(Bond, Group)
 type Few = List<Tag> where it.size <= 2
-type Requests = List<Few> where 1 <= it.size <= 3
+type Shows = List<Show> where it.size <= 2
 type Themes = List<Theme> where it.size <= 2
 
-// A link puts its later theme beneath its earlier one, so there are no cycles. Besides its own
-// tags, the story has each requested tag that `borrowed` has a bit for.
+// The tags of a story or a request.
+data Sheet { shows: List<Show>, tags: List<Tag> }
+
+data SmallSheet { shows: Shows, tags: Few }
+type Requests = List<SmallSheet> where 1 <= it.size <= 3
+
 data World {
-  links: List<(Theme, Theme)>,
+  links: List<(Theme, Theme)>,  // The later theme is beneath the earlier, so there are no cycles.
+  romance_theme: Theme?,        // the one that has "Romance" as a synonym
+  friendship_theme: Theme?,
+  favorite: u8,  // which reading of a tag like "Sam/Mira" has it as a nickname
   requests: Requests,
   unwanted: Themes,
-  own_tags: Few,
-  borrowed: u8,
+  own: SmallSheet,
+  borrowed_shows: u8,  // The story also has each requested show that this has a bit for.
+  borrowed_tags: u8,
   is_short: Bool,
 }
 
-fn World.story(self) -> List<Tag> {
-  var story: List<Tag> = @own_tags
-  for at, tag in @requests.flat_map(request => request) {
-    if ((@borrowed >> at) & 1) == 1 { story.push(tag) }
+// A story and its recipient's sign-up.
+data Gift { story: Sheet, requests: List<Sheet>, unwanted: List<Theme>, is_short: Bool }
+
+fn picked<T: Copy>(items: [T], bits: u8) -> List<T> {
+  var kept = List<T>()
+  for at, item in items {
+    if ((bits >> at) & 1) == 1 { kept.push(item) }
   }
 
-  story
+  kept
+}
+
+// Most generated gifts would be refused for their length or their shows. So each is also tried at
+// full length, and then with everything set in the same shows.
+fn World.gifts(self) -> List<Gift> {
+  gift = Gift {
+    story: Sheet {
+      shows: @own.shows + picked(@requests.flat_map(request => request.shows), @borrowed_shows),
+      tags: @own.tags + picked(@requests.flat_map(request => request.tags), @borrowed_tags),
+    },
+    requests: @requests.map(request => Sheet { shows: request.shows, tags: request.tags }),
+    unwanted: @unwanted,
+    is_short: @is_short,
+  }
+
+  long = Gift { ..gift, is_short: false }
+  [gift, long, long.set_in([:here]), long.set_in([:there]), long.set_in([:here, :there])]
+}
+
+fn Gift.set_in(self, shows: List<Show>) -> Gift {
+  Gift {
+    ..self,
+    story: Sheet { ..@story, shows },
+    requests: @requests.map(request => Sheet { ..request, shows }),
+  }
 }
 
 fn World.parents(self, theme: Theme) -> List<Theme> {
@@ -38,40 +89,93 @@ fn World.parents(self, theme: Theme) -> List<Theme> {
   })
 }
 
+fn World.theme_of(self, bond: Bond) -> Theme? {
+  if bond is :romance { @romance_theme } else { @friendship_theme }
+}
+
 // The model.
+
+type Thing = show(Show) | theme(Theme) | person(Person) | relationship(Bond, List<Person>)
+
+fn Mention.could_be(self) -> List<Person> {
+  if @says_show { return [@person] }
+  Person.all.filter(other => other.called == @person.called)
+}
+
+fn Sheet.identify(self, mention: Mention) -> Person? {
+  namesakes = mention.could_be()
+  if namesakes is [only] { return only }
+  local = namesakes.filter(person => @shows.has(person.home))
+  if local is [only] { only } else { none }
+}
+
+// Returns none if the tag is unclear.
+fn Sheet.understand(self, tag: Tag) -> Thing? {
+  match tag {
+    :theme(theme) => Thing.theme(theme)
+    :person(mention) => Thing.person(try @identify(mention))
+    :relationship(bond, group) => {
+      people = group.filter_map(mention => @identify(mention))
+      if people.size == group.size { Thing.relationship(bond, people) } else { none }
+    }
+  }
+}
+
+fn Sheet.things(self) -> List<Thing> {
+  @shows.map(show => Thing.show(show)) + @tags.filter_map(tag => @understand(tag))
+}
+
+fn Sheet.is_unclear(self) -> Bool { @tags.any(tag => @understand(tag) is none) }
 
 fn World.is_within(self, theme: Theme, broader: Theme) -> Bool {
   theme == broader or @parents(theme).any(parent => @is_within(parent, broader))
 }
 
-fn World.counts_as(self, tag: Tag, wanted: Tag) -> Bool {
-  match (tag, wanted) {
+fn World.counts_as(self, thing: Thing, wanted: Thing) -> Bool {
+  match (thing, wanted) {
     (:theme(theme), :theme(broader)) => @is_within(theme, broader)
-    (:person(person), :person(other)) => person == other
-    (:romance(group), :person(person)) | (:friendship(group), :person(person)) => group.has(person)
-    (:romance(a), :romance(b)) | (:friendship(a), :friendship(b)) => {
-      Person.all.all(person => a.count(each => each == person) == b.count(each => each == person))
+    (:relationship(_, people), :person(person)) => people.has(person)
+    (:relationship(bond, _), :theme(broader)) => {
+      @theme_of(bond) is some(theme) and @is_within(theme, broader)
     }
-    else => false
+    (:relationship(bond, people), :relationship(wanted_bond, others)) => {
+      bond == wanted_bond and Person.all.all(person => {
+        people.count(each => each == person) == others.count(each => each == person)
+      })
+    }
+    else => thing == wanted
   }
 }
 
-fn World.has(self, story: [Tag], wanted: Tag) -> Bool { story.any(tag => @counts_as(tag, wanted)) }
+fn World.has(self, sheet: Sheet, wanted: Thing) -> Bool {
+  sheet.things().any(thing => @counts_as(thing, wanted))
+}
 
-fn World.expected_verdict(self) -> Verdict {
-  story = @story()
-  filled = @requests.filter(request => request.all(wanted => @has(story, wanted)))
-  disliked = @unwanted.filter(theme => @has(story, :theme(theme)))
-  if @is_short or filled.is_empty() { return :revise }
-  if disliked.is_empty() { return :accept }
+fn World.might_have(self, sheet: Sheet, wanted: Thing) -> Bool {
+  @has(sheet, wanted) or (wanted is not :show(_) and sheet.is_unclear())
+}
 
-  was_asked_for = disliked.all(theme => filled.any(request => @has(request, :theme(theme))))
-  if was_asked_for { :ask_moderator } else { :revise }
+fn World.expected_verdict(self, gift: Gift) -> Verdict {
+  story = gift.story
+  in_reach = gift.requests.filter(request => request.things().all(each => @might_have(story, each)))
+  disliked = gift.unwanted.filter(theme => @has(story, :theme(theme)))
+  is_excused = disliked.all(theme => {
+    in_reach.any(request => request.is_unclear() or @has(request, :theme(theme)))
+  })
+
+  if gift.is_short or in_reach.is_empty() or not is_excused { return :revise }
+
+  is_filled = gift.requests.any(request => {
+    not request.is_unclear() and request.things().all(each => @has(story, each))
+  })
+
+  is_safe = gift.unwanted.is_empty() or (disliked.is_empty() and not story.is_unclear())
+  if is_filled and is_safe { :accept } else { :ask_moderator }
 }
 
 // The same world, as people would type it.
 
-type Style = plain | synonyms | reversed | rotated
+type Style = plain | synonyms | nicknames | reversed | rotated
 
 // It's the name backward, so that synonyms sort in another order than main names.
 fn synonym(name: Str) -> Text { name.bytes.reversed().utf8_lossy() }
@@ -80,83 +184,148 @@ fn spell_name(name: Str, style: Style) -> Text {
   if style is :synonyms { " {synonym(name).upper_ascii()}" } else { name }
 }
 
-fn spell_group(group: [Person], sign: Str, style: Style) -> Text {
-  ordered: List<Person> = match style {
-    :plain | :synonyms => group
+fn Mention.spell(self, style: Style) -> Text {
+  name = spell_name(@person.called, style)
+  if @says_show { "{name} ({spell_name(@person.home.name, style).trim()})" } else { name }
+}
+
+fn spell_group(bond: Bond, group: [Mention], style: Style = :plain) -> Text {
+  ordered: List<Mention> = match style {
+    :plain | :synonyms | :nicknames => group
     :reversed => group.reversed()
     :rotated => group[1..] + group[..1]
   }
 
-  ordered.map(person => spell_name(person.name, style)).join(sign)
+  ordered.map(mention => mention.spell(style)).join(if bond is :romance { "/" } else { " & " })
 }
 
-fn spell(tag: Tag, style: Style) -> Text {
-  match tag {
-    :theme(theme) => spell_name(theme.name, style)
-    :person(person) => spell_name(person.name, style)
-    :romance(group) => spell_group(group, "/", style)
-    :friendship(group) => spell_group(group, " & ", style)
+fn nickname(bond: Bond, people: [Person]) -> Text {
+  "The {bond.name} of {people.map(person => person.name).join(", ")}"
+}
+
+fn Sheet.spell(self, style: Style) -> Request {
+  Request {
+    fandoms: @shows.map(show => spell_name(show.name, style)),
+    tags: @tags.map(tag => @spell_tag(tag, style)),
   }
 }
 
-// Both fandoms have the same cast, so every character's name is shared.
-fn World.definitions(self) -> Definitions {
-  characters =
-    Person.all.map(person => CharacterEntry { name: person.name, synonyms: [synonym(person.name)] })
-  Definitions {
-    fandoms: [FandomEntry { name: "There", characters }, FandomEntry { name: "Here", characters }],
-    themes: Theme.all.map(theme => ThemeEntry {
-      name: theme.name,
-      synonyms: [synonym(theme.name)],
-      broader: @parents(theme).map(parent => parent.name),
+fn Sheet.spell_tag(self, tag: Tag, style: Style) -> Text {
+  if style is :nicknames and @understand(tag) is some(:relationship(bond, people)) {
+    return nickname(bond, people)
+  }
+
+  match tag {
+    :theme(theme) => spell_name(theme.name, style)
+    :person(mention) => mention.spell(style)
+    :relationship(bond, group) => spell_group(bond, group, style)
+  }
+}
+
+fn readings(group: [Mention]) -> List<List<Person>> {
+  first = group.first() else return [[]]
+  first.could_be().flat_map(person => readings(group[1..]).map(rest => [person] + rest))
+}
+
+// Each relationship that the tag could mean has a nickname, and one has the tag's own names too.
+fn World.nicknames(self, tag: Tag) -> List<RelationshipEntry> {
+  :relationship(bond, group) = tag else return []
+  var entries = readings(group).map(people => RelationshipEntry {
+    name: spell_group(bond, people.map(person => Mention { person, says_show: true })),
+    synonyms: [nickname(bond, people)],
+  })
+
+  bare = group.map(mention => Mention { ..mention, says_show: false })
+  entries[Int(@favorite) % entries.size].synonyms.push(spell_group(bond, bare))
+  entries
+}
+
+fn World.theme_entry(self, theme: Theme) -> ThemeEntry {
+  var entry = ThemeEntry {
+    name: theme.name,
+    synonyms: [synonym(theme.name)],
+    broader: @parents(theme).map(parent => parent.name),
+  }
+
+  for bond in Bond.all {
+    if @theme_of(bond) == theme { entry.synonyms.push(bond.name) }
+  }
+
+  entry
+}
+
+fn Show.entry(self) -> FandomEntry {
+  cast = Person.all.filter(person => person.home == self)
+  FandomEntry {
+    name: @name,
+    synonyms: [synonym(@name)],
+    characters: cast.map(person => {
+      CharacterEntry { name: person.called, synonyms: [synonym(person.called)] }
     }),
   }
 }
 
 fn World.review(
   self,
+  gift: Gift,
   asked: Style = :plain,
   tagged: Style = :plain,
   extra: List<Text> = [],
 ) -> Review {
-  recipient = Recipient {
-    name: "Juniper",
-    requests: @requests.map(request => Request {
-      fandoms: ["Here"],
-      tags: request.map(tag => spell(tag, asked)),
-    }),
-    unwanted: @unwanted.map(theme => spell_name(theme.name, asked)),
+  all_tags = gift.story.tags + gift.requests.flat_map(request => request.tags)
+  definitions = Definitions {
+    fandoms: Show.all.reversed().map(show => show.entry()),
+    relationships: all_tags.flat_map(tag => @nicknames(tag)),
+    themes: Theme.all.map(theme => @theme_entry(theme)),
   }
 
-  checker = Exchange(Setup { min_words: 100, hierarchy: @definitions(), recipients: [recipient] })
+  recipient = Recipient {
+    name: "Juniper",
+    requests: gift.requests.map(request => request.spell(asked)),
+    unwanted: gift.unwanted.map(theme => spell_name(theme.name, asked)),
+  }
+
+  Request { fandoms, tags } = gift.story.spell(tagged)
+  checker = Exchange(Setup { min_words: 100, hierarchy: definitions, recipients: [recipient] })
   checker.check(Story {
     writer: "Quill",
     recipient: "Juniper",
-    words: if @is_short { 99 } else { 100 },
-    fandoms: ["Here"],
-    tags: @story().map(tag => spell(tag, tagged)) + extra,
+    words: if gift.is_short { 99 } else { 100 },
+    fandoms,
+    tags: tags + extra,
   })
 }
 
 test "the verdict is the model's" (world: World, asked: Style, tagged: Style) {
-  expect world.review(asked, tagged).verdict == world.expected_verdict()
-  long_enough = World { ..world, is_short: false }
-  expect long_enough.review(asked, tagged).verdict == long_enough.expected_verdict()
+  for gift in world.gifts() {
+    expect world.review(gift, asked, tagged).verdict == world.expected_verdict(gift)
+  }
 }
 
-test "synonyms and the order of characters change nothing, not even a note" (
+test "synonyms, nicknames and the order of characters change nothing, not even a note" (
   world: World,
   asked: Style,
   tagged: Style,
 ) {
-  expect world.review(asked, tagged) == world.review()
+  for gift in world.gifts() {
+    // A question quotes an unclear name as it was typed.
+    quotes_a_synonym = (tagged is :synonyms and gift.story.is_unclear())
+      or (asked is :synonyms and gift.requests.any(request => request.is_unclear()))
+    if not quotes_a_synonym {
+      expect world.review(gift, asked, tagged) == world.review(gift)
+    }
+  }
 }
 
 test "accept and revise stand, whatever an unknown tag turns out to mean" (
   world: World,
   meant: Tag,
 ) {
-  before = world.review(extra: ["Mystery"]).verdict
-  after = world.review(extra: [spell(meant, :plain)]).verdict
-  if before is not :ask_moderator { expect after == before }
+  for gift in world.gifts() {
+    before = world.review(gift, extra: ["Mystery"]).verdict
+    story = Sheet { ..gift.story, tags: gift.story.tags + [meant] }
+    if before is not :ask_moderator {
+      expect world.review(Gift { ..gift, story }).verdict == before
+    }
+  }
 }
