@@ -28,7 +28,12 @@ type Shows = List<Show> where it.size <= 2
 type Themes = List<Theme> where it.size <= 2
 
 // The tags of a story or a request.
-data Sheet { shows: List<Show>, tags: List<Tag> }
+data Sheet {
+  shows: List<Show>,
+  tags: List<Tag>,
+  has_unknown_show: Bool = false,
+  has_unknown_tag: Bool = false,
+}
 
 data SmallSheet { shows: Shows, tags: Few }
 type Requests = List<SmallSheet> where 1 <= it.size <= 3
@@ -47,7 +52,13 @@ data World {
 }
 
 // A story and its recipient's sign-up.
-data Gift { story: Sheet, requests: List<Sheet>, unwanted: List<Theme>, is_short: Bool }
+data Gift {
+  story: Sheet,
+  requests: List<Sheet>,
+  unwanted: List<Theme>,
+  is_short: Bool,
+  has_unknown_dislike: Bool = false,
+}
 
 fn picked<T: Copy>(items: [T], bits: u8) -> List<T> {
   var kept = List<T>()
@@ -83,6 +94,8 @@ fn Gift.set_in(self, shows: List<Show>) -> Gift {
   }
 }
 
+fn Gift.all_tags(self) -> List<Tag> { @story.tags + @requests.flat_map(request => request.tags) }
+
 fn World.parents(self, theme: Theme) -> List<Theme> {
   Theme.all.filter(other => {
     Int(other) < Int(theme) and (@links.has((theme, other)) or @links.has((other, theme)))
@@ -106,7 +119,7 @@ fn Sheet.identify(self, mention: Mention) -> Person? {
   namesakes = mention.could_be()
   if namesakes is [only] { return only }
   local = namesakes.filter(person => @shows.has(person.home))
-  if local is [only] { only } else { none }
+  if local is [only] and not @has_unknown_show { only } else { none }
 }
 
 // Returns none if the tag is unclear.
@@ -125,7 +138,11 @@ fn Sheet.things(self) -> List<Thing> {
   @shows.map(show => Thing.show(show)) + @tags.filter_map(tag => @understand(tag))
 }
 
-fn Sheet.is_unclear(self) -> Bool { @tags.any(tag => @understand(tag) is none) }
+fn Sheet.has_unclear_tag(self) -> Bool {
+  @has_unknown_tag or @tags.any(tag => @understand(tag) is none)
+}
+
+fn Sheet.is_unclear(self) -> Bool { @has_unknown_show or @has_unclear_tag() }
 
 fn World.is_within(self, theme: Theme, broader: Theme) -> Bool {
   theme == broader or @parents(theme).any(parent => @is_within(parent, broader))
@@ -152,7 +169,8 @@ fn World.has(self, sheet: Sheet, wanted: Thing) -> Bool {
 }
 
 fn World.might_have(self, sheet: Sheet, wanted: Thing) -> Bool {
-  @has(sheet, wanted) or (wanted is not :show(_) and sheet.is_unclear())
+  @has(sheet, wanted)
+    or if wanted is :show(_) { sheet.has_unknown_show } else { sheet.has_unclear_tag() }
 }
 
 fn World.expected_verdict(self, gift: Gift) -> Verdict {
@@ -170,7 +188,7 @@ fn World.expected_verdict(self, gift: Gift) -> Verdict {
   })
 
   is_safe = gift.unwanted.is_empty() or (disliked.is_empty() and not story.is_unclear())
-  if is_filled and is_safe { :accept } else { :ask_moderator }
+  if is_filled and is_safe and not gift.has_unknown_dislike { :accept } else { :ask_moderator }
 }
 
 // The same world, as people would type it.
@@ -203,10 +221,14 @@ fn nickname(bond: Bond, people: [Person]) -> Text {
   "The {bond.name} of {people.map(person => person.name).join(", ")}"
 }
 
+fn unknown_if(is_wanted: Bool) -> List<Text> {
+  if is_wanted { ["Mystery"] } else { [] }
+}
+
 fn Sheet.spell(self, style: Style) -> Request {
   Request {
-    fandoms: @shows.map(show => spell_name(show.name, style)),
-    tags: @tags.map(tag => @spell_tag(tag, style)),
+    fandoms: @shows.map(show => spell_name(show.name, style)) + unknown_if(@has_unknown_show),
+    tags: @tags.map(tag => @spell_tag(tag, style)) + unknown_if(@has_unknown_tag),
   }
 }
 
@@ -265,24 +287,18 @@ fn Show.entry(self) -> FandomEntry {
   }
 }
 
-fn World.review(
-  self,
-  gift: Gift,
-  asked: Style = :plain,
-  tagged: Style = :plain,
-  extra: List<Text> = [],
-) -> Review {
-  all_tags = gift.story.tags + gift.requests.flat_map(request => request.tags)
+fn World.review(self, gift: Gift, asked: Style = :plain, tagged: Style = :plain) -> Review {
   definitions = Definitions {
     fandoms: Show.all.reversed().map(show => show.entry()),
-    relationships: all_tags.flat_map(tag => @nicknames(tag)),
+    relationships: gift.all_tags().flat_map(tag => @nicknames(tag)),
     themes: Theme.all.map(theme => @theme_entry(theme)),
   }
 
   recipient = Recipient {
     name: "Juniper",
     requests: gift.requests.map(request => request.spell(asked)),
-    unwanted: gift.unwanted.map(theme => spell_name(theme.name, asked)),
+    unwanted: gift.unwanted.map(theme => spell_name(theme.name, asked))
+      + unknown_if(gift.has_unknown_dislike),
   }
 
   Request { fandoms, tags } = gift.story.spell(tagged)
@@ -292,13 +308,15 @@ fn World.review(
     recipient: "Juniper",
     words: if gift.is_short { 99 } else { 100 },
     fandoms,
-    tags: tags + extra,
+    tags,
   })
 }
 
 test "the verdict is the model's" (world: World, asked: Style, tagged: Style) {
   for gift in world.gifts() {
-    expect world.review(gift, asked, tagged).verdict == world.expected_verdict(gift)
+    review = world.review(gift, asked, tagged)
+    expect review.verdict == world.expected_verdict(gift)
+    if review.verdict is :ask_moderator { expect not review.questions_for_moderator.is_empty() }
   }
 }
 
@@ -317,15 +335,106 @@ test "synonyms, nicknames and the order of characters change nothing, not even a
   }
 }
 
+// Unknown tags and shared names.
+
+// A list that an unknown tag can be in. Sheet 0 is the story, and the rest are the requests.
+type Place = shows(sheet: Size) | tags(sheet: Size) | dislikes
+
+fn Gift.places(self) -> List<Place> {
+  var places: List<Place> = [:dislikes]
+  for sheet in 0..=@requests.size { places.append([:shows(sheet), :tags(sheet)]) }
+  places
+}
+
+fn Gift.sheet(self, at: Size) -> edit Sheet {
+  if at == 0 { @story } else { @requests[at - 1] }
+}
+
+fn Gift.with_unknown(take self, place: Place) -> Gift {
+  var gift = self
+  match place {
+    :shows(at) => gift.sheet(at).has_unknown_show = true
+    :tags(at) => gift.sheet(at).has_unknown_tag = true
+    :dislikes => gift.has_unknown_dislike = true
+  }
+
+  gift
+}
+
+// Returns the gift with each thing that an unknown tag in this place might turn out to be. The tags
+// that are likeliest to matter are the themes and those that the gift has somewhere else.
+fn Gift.with_each_meaning(self, place: Place, other: Tag) -> List<Gift> {
+  match place {
+    :shows(at) => Show.all.map(show => {
+      var gift = copy self
+      gift.sheet(at).shows.push(show)
+      gift
+    })
+    :tags(at) => ([other] + @all_tags() + Theme.all.map(theme => Tag.theme(theme))).map(tag => {
+      var gift = copy self
+      gift.sheet(at).tags.push(tag)
+      gift
+    })
+    :dislikes => Theme.all.map(theme => Gift { ..self, unwanted: @unwanted + [theme] })
+  }
+}
+
+// Adds its show to each name that's unclear without it.
+fn Sheet.clarified(self) -> Sheet {
+  tags = @tags.map(tag => match tag {
+    :theme(_) => tag
+    :person(mention) => Tag.person(@clarify(mention))
+    :relationship(bond, group) => Tag.relationship(bond, group.map(mention => @clarify(mention)))
+  })
+
+  Sheet { ..self, tags }
+}
+
+fn Sheet.clarify(self, mention: Mention) -> Mention {
+  if @identify(mention) is none { Mention { ..mention, says_show: true } } else { mention }
+}
+
+test "the verdict is the model's, with unknown tags in any one or two places" (
+  world: World,
+  second: u8,
+) {
+  for gift in world.gifts() {
+    places = gift.places()
+    for place in places {
+      once = gift.with_unknown(place)
+      expect world.review(once).verdict == world.expected_verdict(once)
+      twice = once.with_unknown(places[Int(second) % places.size])
+      expect world.review(twice).verdict == world.expected_verdict(twice)
+    }
+  }
+}
+
+// The next two tests don't depend on the model's verdict, which could share a mistake with the
+// code.
+
 test "accept and revise stand, whatever an unknown tag turns out to mean" (
   world: World,
   meant: Tag,
 ) {
   for gift in world.gifts() {
-    before = world.review(gift, extra: ["Mystery"]).verdict
-    story = Sheet { ..gift.story, tags: gift.story.tags + [meant] }
-    if before is not :ask_moderator {
-      expect world.review(Gift { ..gift, story }).verdict == before
+    for place in gift.places() {
+      before = world.review(gift.with_unknown(place)).verdict
+      if before is :ask_moderator { continue }
+      for settled in gift.with_each_meaning(place, meant) {
+        expect world.review(settled).verdict == before
+      }
     }
+  }
+}
+
+test "accept and revise stand, whoever a shared name turns out to mean" (world: World) {
+  for gift in world.gifts() {
+    before = world.review(gift).verdict
+    if before is :ask_moderator { continue }
+    story = gift.story.clarified()
+    requests = gift.requests.map(request => request.clarified())
+    expect world.review(Gift { ..gift, story }).verdict == before
+    expect world.review(Gift { ..gift, requests }).verdict == before
+    expect world.review(Gift { ..gift, story, requests }).verdict == before
   }
 }
