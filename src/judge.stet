@@ -44,6 +44,11 @@ pub fn examine(hierarchy: Hierarchy, min_words: Size, wishes: Wishes, gift: Gift
     == (gift.words >= min_words
       and is_free_of(present, gift.tags.doubts, wishes.unwanted)
       and any request in wishes.requests { has_all_of(present, request) })
+  claim (result.verdict() is :revise)
+    == (gift.words < min_words
+      or misses_every_request(present, gift.tags.doubts, wishes.requests)
+      or has_unasked_theme(hierarchy, present, gift.tags.doubts, wishes))
+  claim if result.verdict() is :ask_moderator { result.questions.size > 0 }
   claim if result.accepted_for() is some(at) {
     at < wishes.requests.size and has_all_of(present, wishes.requests[at])
   }
@@ -79,6 +84,9 @@ fn Findings.check_unwanted(edit self, hierarchy: Hierarchy, wishes: Wishes, cont
     == ((old self).is_clean()
       and wishes.unwanted.doubts.is_empty()
       and every theme in wishes.unwanted.meanings { not contents.certain.has(theme) })
+  claim (@faults.size > 0)
+    == (old @faults.size > 0
+      or has_unasked_theme(hierarchy, contents.certain, contents.doubts, wishes))
 
   for theme in wishes.unwanted.meanings {
     if not contents.certain.has(theme) { continue }
@@ -112,6 +120,9 @@ fn Findings.explain_unfilled(edit self, requests: [Tags], contents: Contents) {
 
 // Asks about the unclear tags in each request that the story might fill.
 fn Findings.ask_about(edit self, requests: [Tags], contents: Contents) {
+  claim (@questions.size > 0)
+    == (old @questions.size > 0 or requests.any(request => contents.might_fill_unclear(request)))
+
   for at, request in requests {
     if contents.might_fill(request) {
       @questions.append(request.doubts.map(doubt => Question.request_tag(at, doubt)))
@@ -152,6 +163,39 @@ spec fn has_all_of(present: Set<Meaning>, request: Tags) -> Bool {
 spec fn is_free_of(present: Set<Meaning>, story_doubts: [Doubt], unwanted: Tags) -> Bool {
   unwanted.doubts.size == 0
     and every theme in unwanted.meanings { not present.has(theme) and story_doubts.size == 0 }
+}
+
+spec fn could_turn_into(doubts: [Doubt], meaning: Meaning) -> Bool {
+  any doubt in doubts { (doubt.expected is :fandom) == (meaning is :fandom(_)) }
+}
+
+spec fn is_in_reach(present: Set<Meaning>, story_doubts: [Doubt], request: Tags) -> Bool {
+  every wanted in request.meanings { present.has(wanted) or could_turn_into(story_doubts, wanted) }
+}
+
+spec fn misses_every_request(
+  present: Set<Meaning>,
+  story_doubts: [Doubt],
+  requests: [Tags],
+) -> Bool {
+  requests.size > 0
+    and every request in requests { not is_in_reach(present, story_doubts, request) }
+}
+
+// Whether the story has an unwanted theme that no request within its reach could be asking for.
+spec fn has_unasked_theme(
+  hierarchy: Hierarchy,
+  present: Set<Meaning>,
+  story_doubts: [Doubt],
+  wishes: Wishes,
+) -> Bool {
+  any theme in wishes.unwanted.meanings {
+    present.has(theme) and every request in wishes.requests {
+      if is_in_reach(present, story_doubts, request) {
+        request.doubts.size == 0 and not hierarchy.implied_by(request.meanings).has(theme)
+      }
+    }
+  }
 }
 
 spec fn leads_up(hierarchy: Hierarchy, chain: [Meaning]) -> Bool {
