@@ -138,6 +138,13 @@ pub fn Hierarchy.implied_by(self, meanings: [Meaning]) -> Set<Meaning> {
     }
   }
 
+  // Everything is there because of something that came earlier, so nothing supports itself.
+  claim every at, broad in result.keys() {
+    meanings.has(broad)
+      or any narrow in meanings { @implies(narrow, broad) }
+      or any earlier in 0..at { @implies(result.keys()[earlier], broad) }
+  }
+
   parts = meanings.flat_map(meaning => @parts_of(meaning))
   graph.reachable(meanings + parts, meaning => @themes_above(meaning))
 }

@@ -1,4 +1,6 @@
 // Decides whether a gift suits its recipient, once everyone's tags have been read.
+part proofs/judge
+
 import ./hierarchy { Hierarchy }
 import ./meaning { Meaning }
 import ./tags { Doubt, Tags }

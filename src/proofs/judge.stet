@@ -1,0 +1,158 @@
+// The proof of rule 6: a verdict that an unclear tag could change is never "accept" or "revise".
+part of judge
+
+// Whether `after` is what `before` could become as its unclear tags are cleared up. Each of them
+// may turn into any number of meanings of its kind, turn out to be nothing, or stay unclear.
+spec fn clears_up(before: Tags, after: Tags) -> Bool {
+  every meaning in before.meanings { after.meanings.has(meaning) }
+    and every meaning in after.meanings {
+      before.meanings.has(meaning) or could_turn_into(before.doubts, meaning)
+    }
+    and every doubt in after.doubts {
+      any earlier in before.doubts { (earlier.expected is :fandom) == (doubt.expected is :fandom) }
+    }
+}
+
+spec fn clears_up_wishes(before: Wishes, after: Wishes) -> Bool {
+  clears_up(before.unwanted, after.unwanted)
+    and after.requests.size == before.requests.size
+    and every at in 0..before.requests.size { clears_up(before.requests[at], after.requests[at]) }
+}
+
+// Unless the moderator is asked, the verdict stands whatever the unclear tags on the story, in the
+// requests and among the unwanted themes turn out to mean.
+pub proof fn no_verdict_is_a_guess(
+  hierarchy: Hierarchy,
+  min_words: Size,
+  wishes: Wishes,
+  gift: Gift,
+  clearer_wishes: Wishes,
+  clearer_gift: Gift,
+) {
+  require clears_up_wishes(wishes, clearer_wishes)
+  require clears_up(gift.tags, clearer_gift.tags), clearer_gift.words == gift.words
+
+  require can_be_followed(hierarchy, wishes.requests)
+  require can_be_followed(hierarchy, clearer_wishes.requests)
+  claim if examine(hierarchy, min_words, wishes, gift).verdict() is not :ask_moderator {
+    examine(hierarchy, min_words, clearer_wishes, clearer_gift).verdict()
+      == examine(hierarchy, min_words, wishes, gift).verdict()
+  }
+
+  if hierarchy.implied_by(gift.tags.meanings) returns present
+      and hierarchy.implied_by(clearer_gift.tags.meanings) returns later {
+    only_doubts_add(hierarchy, gift.tags.meanings, [], clearer_gift.tags.meanings)
+    only_doubts_add(hierarchy, clearer_gift.tags.meanings, gift.tags.doubts, gift.tags.meanings)
+    before = Contents { certain: present, doubts: gift.tags.doubts }
+    after = Contents { certain: later, doubts: clearer_gift.tags.doubts }
+    prove grows_into(before, after)
+    acceptance_stands(before, wishes, after, clearer_wishes)
+    faults_stand(hierarchy, before, wishes, after, clearer_wishes)
+  }
+}
+
+// The proof covers the calls that return, so it supposes that of the search from each request too.
+spec fn can_be_followed(hierarchy: Hierarchy, requests: [Tags]) -> Bool {
+  every request in requests { hierarchy.implied_by(request.meanings) returns _ }
+}
+
+// Nothing that the story certainly had is lost, and nothing that it couldn't have becomes possible.
+spec fn grows_into(before: Contents, after: Contents) -> Bool {
+  every meaning: Meaning {
+    if before.certain.has(meaning) { after.certain.has(meaning) }
+  }
+    and every meaning: Meaning {
+      if after.certain.has(meaning) or could_turn_into(after.doubts, meaning) {
+        before.certain.has(meaning) or could_turn_into(before.doubts, meaning)
+      }
+    }
+    and (before.doubts.size > 0 or after.doubts.size == 0)
+}
+
+proof fn acceptance_stands(before: Contents, wishes: Wishes, after: Contents, clearer: Wishes) {
+  require grows_into(before, after), clears_up_wishes(wishes, clearer)
+  claim if is_free_of(before.certain, before.doubts, wishes.unwanted) {
+    is_free_of(after.certain, after.doubts, clearer.unwanted)
+  }
+
+  claim if any request in wishes.requests { has_all_of(before.certain, request) } {
+    any request in clearer.requests { has_all_of(after.certain, request) }
+  }
+
+  clear_tags_stay(wishes.unwanted, clearer.unwanted)
+  prove every at in 0..wishes.requests.size {
+    if has_all_of(before.certain, wishes.requests[at]) {
+      has_all_of(after.certain, clearer.requests[at])
+    }
+  } by {
+    clear_tags_stay(wishes.requests[at], clearer.requests[at])
+  }
+}
+
+proof fn faults_stand(
+  hierarchy: Hierarchy,
+  before: Contents,
+  wishes: Wishes,
+  after: Contents,
+  clearer: Wishes,
+) {
+  require grows_into(before, after), clears_up_wishes(wishes, clearer)
+  require can_be_followed(hierarchy, wishes.requests), can_be_followed(hierarchy, clearer.requests)
+  claim if misses_every_request(before.certain, before.doubts, wishes.requests) {
+    misses_every_request(after.certain, after.doubts, clearer.requests)
+  }
+
+  claim if has_unasked_theme(hierarchy, before.certain, before.doubts, wishes) {
+    has_unasked_theme(hierarchy, after.certain, after.doubts, clearer)
+  }
+
+  prove every at in 0..wishes.requests.size {
+    if is_in_reach(after.certain, after.doubts, clearer.requests[at]) {
+      is_in_reach(before.certain, before.doubts, wishes.requests[at])
+    }
+  }
+
+  prove every at in 0..wishes.requests.size {
+    if wishes.requests[at].doubts.size == 0 {
+      clearer.requests[at].doubts.size == 0 and every meaning: Meaning {
+        if hierarchy.implied_by(clearer.requests[at].meanings).has(meaning) {
+          hierarchy.implied_by(wishes.requests[at].meanings).has(meaning)
+        }
+      }
+    }
+  } by {
+    clear_tags_stay(wishes.requests[at], clearer.requests[at])
+    only_doubts_add(hierarchy, clearer.requests[at].meanings, [], wishes.requests[at].meanings)
+  }
+}
+
+proof fn clear_tags_stay(before: Tags, after: Tags) {
+  require clears_up(before, after)
+  claim if before.doubts.size == 0 {
+    after.doubts.size == 0 and every meaning in after.meanings { before.meanings.has(meaning) }
+  }
+
+  if after.doubts.size > 0 { prove after.doubts.has(after.doubts[0]) }
+}
+
+// If `meanings` only goes beyond `known` by what the doubts could be, so does all that it implies.
+proof fn only_doubts_add(
+  hierarchy: Hierarchy,
+  meanings: [Meaning],
+  doubts: [Doubt],
+  known: [Meaning],
+) {
+  require hierarchy.implied_by(meanings) returns _, hierarchy.implied_by(known) returns _
+  require every meaning in meanings { known.has(meaning) or could_turn_into(doubts, meaning) }
+  claim every meaning: Meaning {
+    if hierarchy.implied_by(meanings).has(meaning) {
+      hierarchy.implied_by(known).has(meaning) or could_turn_into(doubts, meaning)
+    }
+  }
+
+  implied = hierarchy.implied_by(meanings).keys()
+  certain = hierarchy.implied_by(known)
+  prove every at in 0..implied.size {
+    certain.has(implied[at]) or could_turn_into(doubts, implied[at])
+  }
+}
