@@ -52,13 +52,35 @@ pub fn Error.message(self) -> Text {
 // Finds meanings by their spellings. Several meanings may share one.
 type Index { by_key: Map<Text, List<Meaning>> = Map() }
 
+spec fn Index.lists(self, key: Str, meaning: Meaning) -> Bool {
+  @by_key.get(key) is some(listed) and listed.has(meaning)
+}
+
+spec fn Index.lists_any(self, spellings: [Name], meaning: Meaning) -> Bool {
+  any typed in spellings { @lists(tag_key(typed), meaning) }
+}
+
 fn Index.add(edit self, spellings: [Text], meaning: Meaning) {
+  claim every key: Text {
+    every other: Meaning {
+      @lists(key, other)
+        == ((old self).lists(key, other)
+          or (other == meaning and any spelling in spellings { tag_key(spelling) == key }))
+    }
+  }
+
   for spelling in spellings {
     @by_key.get_or_insert(tag_key(spelling), []).push_unique(meaning)
   }
 }
 
 fn Index.find(self, typed: Str) -> [Meaning] { @by_key.get(tag_key(typed)) else [] }
+
+fn Index.theme_names(self, typed: Str) -> List<Text> {
+  claim every name: Text { result.has(name) == @lists(tag_key(typed), :theme(name)) }
+
+  @find(typed).filter_map(meaning => if meaning is :theme(name) { name } else { none })
+}
 
 // Fandoms are tagged in a list of their own, so one may be named after its main character.
 pub type Hierarchy {
@@ -70,16 +92,15 @@ pub type Hierarchy {
 }
 
 pub fn Hierarchy.new(definitions: Definitions) -> Hierarchy {
+  claim if succeeds { result.has_spellings_of(definitions.themes) }
+  claim if succeeds { result.has_links_of(definitions.themes) }
+  claim if succeeds { result.has_bond_themes_of(definitions.themes) }
+
   var hierarchy = Hierarchy {}
   hierarchy.add_fandoms(definitions.fandoms)
   for entry in definitions.relationships { hierarchy.add_relationship(entry) }
   hierarchy.add_themes(definitions.themes)
-  for bond in Bond.all {
-    themes = hierarchy.themes_named(bond.name)
-    if themes.size > 1 { fail Error.unclear_bond_theme(bond) }
-    hierarchy.bond_themes[bond] = themes.map(theme => hierarchy.label(theme))
-  }
-
+  hierarchy.bond_themes = find_bond_themes(hierarchy.tags)
   hierarchy
 }
 
@@ -169,6 +190,8 @@ fn Hierarchy.themes_above(self, meaning: Meaning) -> List<Meaning> {
 }
 
 fn Hierarchy.add_fandoms(edit self, fandoms: [FandomEntry]) {
+  claim if (old self).has_no_themes() { @has_no_themes() }
+
   check_main_names(fandoms.map(fandom => fandom.spellings()))
   for fandom in fandoms {
     @fandoms.add(fandom.spellings(), :fandom(fandom.name))
@@ -178,6 +201,8 @@ fn Hierarchy.add_fandoms(edit self, fandoms: [FandomEntry]) {
 
 // A character can also be tagged as "Name (Fandom)", with any spelling of each.
 fn Hierarchy.add_characters(edit self, fandom: FandomEntry) {
+  claim if (old self).has_no_themes() { @has_no_themes() }
+
   check_main_names(fandom.characters.map(entry => entry.spellings()))
   for entry in fandom.characters {
     character = Meaning.character(Character { name: entry.name, fandom: fandom.name })
@@ -194,6 +219,8 @@ fn Hierarchy.add_characters(edit self, fandom: FandomEntry) {
 fn with_fandom(name: Str, fandom: Str) -> Text { "{name} ({fandom})" }
 
 fn Hierarchy.add_relationship(edit self, entry: RelationshipEntry) {
+  claim if (old self).has_no_themes() { @has_no_themes() }
+
   joined = notation.split(entry.name) else fail Error.unclear_relationship(entry.name)
   var members = List<Character>()
   for part in joined.parts {
@@ -245,28 +272,103 @@ fn Hierarchy.name_one_each(self, named: [Text], members: [Character]) -> Bool {
 }
 
 fn Hierarchy.add_themes(edit self, themes: [ThemeEntry]) {
-  check_main_names(themes.map(theme => theme.spellings()))
-  for theme in themes { @tags.add(theme.spellings(), :theme(theme.name)) }
+  proved require @has_no_themes()
+  claim if succeeds { @has_spellings_of(themes) }
+  claim if succeeds { @has_links_of(themes) }
 
-  var links = List<(Text, Text)>()
-  for theme in themes {
-    for typed in theme.broader {
-      found = @themes_named(typed)
-      [:theme(broader)] = found else fail Error.unclear_broader(theme.name, typed)
-      @broader.get_or_insert(theme.name, []).push(broader)
-      links.push((theme.name, broader))
+  check_main_names(themes.map(theme => theme.spellings()))
+  for at, theme in themes {
+    invariant @broader.size == 0 and @has_spellings_of(themes[..at])
+
+    @tags.add(theme.spellings(), :theme(theme.name))
+  }
+
+  @broader = find_links(@tags, themes)
+  check_for_cycles(themes, @broader)
+}
+
+// Returns the main names of the themes that are directly above each theme.
+fn find_links(tags: Index, themes: [ThemeEntry]) -> Map<Text, List<Text>> {
+  claim if succeeds { are_links_of(result, tags, themes) }
+
+  var links = Map<Text, List<Text>>()
+  for at, theme in themes {
+    invariant are_links_of(links, tags, themes[..at])
+
+    above = find_broader(tags, theme)
+    links.get_or_insert(theme.name, []).append(above)
+  }
+
+  links
+}
+
+fn find_broader(tags: Index, theme: ThemeEntry) -> List<Text> {
+  claim if succeeds {
+    every name: Text {
+      result.has(name) == tags.lists_any(theme.broader, :theme(name))
     }
+  }
+
+  var above = List<Text>()
+  for at, typed in theme.broader {
+    invariant every name: Text {
+      above.has(name) == tags.lists_any(theme.broader[..at], :theme(name))
+    }
+
+    found = tags.theme_names(typed)
+    [broader] = found else fail Error.unclear_broader(theme.name, typed)
+    above.push(broader)
+  }
+
+  above
+}
+
+fn check_for_cycles(themes: [ThemeEntry], broader: Map<Text, List<Text>>) {
+  var links = List<(Text, Text)>()
+  for narrow, listed in broader {
+    for broad in listed { links.push((narrow, broad)) }
   }
 
   main_names: List<Text> = themes.map(theme => theme.name)
   if graph.dependency_order(main_names, links) is :cycle(circle) { fail Error.cycle(circle) }
 }
 
+fn find_bond_themes(tags: Index) -> Map<Bond, List<Text>> {
+  claim if succeeds {
+    every bond: Bond {
+      every name: Text {
+        (result.get(bond) is some(listed) and listed.has(name))
+          == tags.lists(tag_key(bond.name), :theme(name))
+      }
+    }
+  }
+
+  var bond_themes = Map<Bond, List<Text>>()
+  for bond in Bond.all {
+    found = tags.theme_names(bond.name)
+    if found.size > 1 { fail Error.unclear_bond_theme(bond) }
+    bond_themes[bond] = found
+  }
+
+  bond_themes
+}
+
 fn FandomEntry.spellings(self) -> List<Text> { all_spellings(@name, @synonyms) }
 fn CharacterEntry.spellings(self) -> List<Text> { all_spellings(@name, @synonyms) }
-fn ThemeEntry.spellings(self) -> List<Text> { all_spellings(@name, @synonyms) }
+
+fn ThemeEntry.spellings(self) -> List<Text> {
+  claim every key: Text {
+    (any spelling in result { tag_key(spelling) == key }) == @has_key(key)
+  }
+
+  all_spellings(@name, @synonyms)
+}
 
 fn all_spellings(name: Name, synonyms: [Name]) -> List<Text> {
+  claim every spelling: Text {
+    result.has(spelling) == (spelling == name or any synonym in synonyms { synonym == spelling })
+  }
+
   var all: List<Text> = [name]
   for synonym in synonyms { all.push(synonym) }
   all
@@ -282,5 +384,65 @@ fn check_main_names(entries: [List<Text>]) {
 
   for spellings in entries {
     if users.get(tag_key(spellings[0])) != 1 { fail Error.name_taken(spellings[0]) }
+  }
+}
+
+// The terms of the claims.
+
+// Whether the key is that of the theme's name, or of one of its synonyms.
+pub spec fn ThemeEntry.has_key(self, key: Str) -> Bool {
+  tag_key(@name) == key or any synonym in @synonyms { tag_key(synonym) == key }
+}
+
+// Whether the moderator put this theme directly beneath the other.
+pub spec fn ThemeEntry.is_under(self, other: ThemeEntry) -> Bool {
+  any typed in @broader { other.has_key(tag_key(typed)) }
+}
+
+// A theme is found by each of its spellings, and by no other.
+pub spec fn Hierarchy.has_spellings_of(self, themes: [ThemeEntry]) -> Bool {
+  every key: Text {
+    every name: Text {
+      @tags.lists(key, :theme(name))
+        == any theme in themes { theme.name == name and theme.has_key(key) }
+    }
+  }
+}
+
+// Each link that the moderator wrote is there, and no other.
+pub spec fn Hierarchy.has_links_of(self, themes: [ThemeEntry]) -> Bool {
+  every narrow: Text {
+    every broad: Text {
+      @implies(:theme(narrow), :theme(broad)) == any theme in themes {
+        theme.name == narrow
+          and any other in themes { other.name == broad and theme.is_under(other) }
+      }
+    }
+  }
+}
+
+// A romance counts as the theme that's spelled "Romance", and no other. So does a friendship.
+pub spec fn Hierarchy.has_bond_themes_of(self, themes: [ThemeEntry]) -> Bool {
+  every bond: Bond {
+    every name: Text {
+      (@bond_themes.get(bond) is some(listed) and listed.has(name))
+        == any theme in themes { theme.name == name and theme.has_key(tag_key(bond.name)) }
+    }
+  }
+}
+
+spec fn Hierarchy.has_no_themes(self) -> Bool {
+  @broader.size == 0 and every key: Text {
+    every name: Text { not @tags.lists(key, :theme(name)) }
+  }
+}
+
+spec fn are_links_of(links: Map<Text, List<Text>>, tags: Index, themes: [ThemeEntry]) -> Bool {
+  every narrow: Text {
+    every broad: Text {
+      (links.get(narrow) is some(listed) and listed.has(broad)) == any theme in themes {
+        theme.name == narrow and tags.lists_any(theme.broader, :theme(broad))
+      }
+    }
   }
 }
