@@ -14,24 +14,54 @@ pub type Kind = fandom | character | theme | tag
 
 // Reads the fandoms and other tags of a story or a request.
 pub fn read(hierarchy: Hierarchy, fandoms: [Text], others: [Text]) -> Tags {
+  claim every typed in fandoms { result.accounts_for(typed, hierarchy.fandoms_named(typed)) }
+  claim every typed in others { result.accounts_for_tag(hierarchy, typed) }
+  claim every meaning in result.meanings { comes_from(hierarchy, fandoms, others, meaning) }
+
   var tags = Tags {}
-  for typed in fandoms { tags.add(typed, :fandom, hierarchy.fandoms_named(typed)) }
+  for at, typed in fandoms {
+    invariant every done in fandoms[..at] { tags.accounts_for(done, hierarchy.fandoms_named(done)) }
+    invariant every meaning in tags.meanings { comes_from(hierarchy, fandoms, others, meaning) }
+
+    tags.add(typed, :fandom, hierarchy.fandoms_named(typed))
+  }
 
   // An unclear fandom could be anyone's, so then no character is more likely than another.
   setting = Setting { fandoms: if tags.doubts.is_empty() { tags.meanings } else { [] } }
-  for typed in others { tags.add_tag(hierarchy, setting, typed) }
+  for at, typed in others {
+    invariant every done in fandoms { tags.accounts_for(done, hierarchy.fandoms_named(done)) }
+    invariant every done in others[..at] { tags.accounts_for_tag(hierarchy, done) }
+    invariant every meaning in tags.meanings { comes_from(hierarchy, fandoms, others, meaning) }
+
+    tags.add_tag(hierarchy, setting, typed)
+  }
 
   tags
 }
 
 // Reads a recipient's unwanted themes.
 pub fn read_themes(hierarchy: Hierarchy, themes: [Text]) -> Tags {
+  claim every typed in themes { result.accounts_for(typed, hierarchy.themes_named(typed)) }
+  claim every meaning in result.meanings {
+    any typed in themes { hierarchy.themes_named(typed).has(meaning) }
+  }
+
   var tags = Tags {}
-  for typed in themes { tags.add(typed, :theme, hierarchy.themes_named(typed)) }
+  for at, typed in themes {
+    invariant every done in themes[..at] { tags.accounts_for(done, hierarchy.themes_named(done)) }
+
+    tags.add(typed, :theme, hierarchy.themes_named(typed))
+  }
+
   tags
 }
 
 fn Tags.add_tag(edit self, hierarchy: Hierarchy, setting: Setting, typed: Str) {
+  claim @includes(old self) and @accounts_for_tag(hierarchy, typed)
+  claim every meaning in @meanings {
+    (old @meanings).has(meaning) or can_mean(hierarchy, typed, meaning)
+  }
+
   candidates = setting.narrow(hierarchy.tags_named(typed))
   if notation.split(typed) is some(joined)
       and joined.parts.any(part => hierarchy.is_character(part))
@@ -49,8 +79,24 @@ fn Tags.add_relationship(
   setting: Setting,
   joined: notation.Joined,
 ) {
+  claim @includes(old self)
+  claim (any doubt in @doubts { joined.parts.has(doubt.typed) })
+    or any meaning in @meanings { spells_out(hierarchy, joined, meaning) }
+  claim every meaning in @meanings {
+    (old @meanings).has(meaning) or spells_out(hierarchy, joined, meaning)
+  }
+
   var members = List<Character>()
-  for typed in joined.parts {
+  for at, typed in joined.parts {
+    invariant @includes(old self) and @meanings == old @meanings and members.size <= at
+    invariant if members.size == at {
+      every i in 0..at {
+        hierarchy.characters_named(joined.parts[i]).has(:character(members[i]))
+      }
+    } else {
+      any doubt in @doubts { joined.parts.has(doubt.typed) }
+    }
+
     candidates = setting.narrow(hierarchy.characters_named(typed))
     if candidates is [:character(member)] {
       members.push(member)
@@ -65,6 +111,9 @@ fn Tags.add_relationship(
 }
 
 fn Tags.add(edit self, typed: Str, expected: Kind, candidates: [Meaning]) {
+  claim @includes(old self) and @accounts_for(typed, candidates)
+  claim every meaning in @meanings { (old @meanings).has(meaning) or candidates == [meaning] }
+
   if candidates is [meaning] {
     @meanings.push_unique(meaning)
   } else if not names.is_blank(typed) {
@@ -77,6 +126,11 @@ type Setting { fandoms: List<Meaning> }
 
 // Leaves out the candidates from other fandoms, unless they all are.
 fn Setting.narrow(self, candidates: [Meaning]) -> List<Meaning> {
+  claim every meaning in result { candidates.has(meaning) }
+  claim every meaning in candidates {
+    if meaning is :theme(_) { result.has(meaning) }
+  }
+
   fitting = candidates.filter(meaning => @allows(meaning))
   if fitting.is_empty() { candidates } else { fitting }
 }
@@ -106,4 +160,73 @@ fn Setting.sets_aside(
     or joined.parts.any(part => hierarchy.characters_named(part).any(named => {
       named is :character(character) and @has(character) and not nicknamed.members.has(character)
     }))
+}
+
+// The terms of the claims.
+
+// A tag that isn't blank became a doubt, or else the only thing that it can mean.
+pub spec fn Tags.accounts_for(self, typed: Str, candidates: [Meaning]) -> Bool {
+  names.is_blank(typed)
+    or @doubts_about(typed)
+    or (candidates is [meaning] and @meanings.has(meaning))
+}
+
+// A tag that isn't blank became a doubt, or else something that it can mean. If it can mean a
+// theme, nothing else is chosen.
+pub spec fn Tags.accounts_for_tag(self, hierarchy: Hierarchy, typed: Str) -> Bool {
+  names.is_blank(typed)
+    or @doubts_about(typed)
+    or (notation.split(typed) is some(joined)
+      and any doubt in @doubts { joined.parts.has(doubt.typed) })
+    or any meaning in @meanings {
+      can_mean(hierarchy, typed, meaning) and every other in hierarchy.tags_named(typed) {
+        other is not :theme(_) or other == meaning
+      }
+    }
+}
+
+spec fn Tags.doubts_about(self, typed: Str) -> Bool {
+  any doubt in @doubts { doubt.typed == typed }
+}
+
+spec fn Tags.includes(self, other: Tags) -> Bool {
+  every meaning in other.meanings { @meanings.has(meaning) }
+    and every doubt in other.doubts { @doubts.has(doubt) }
+}
+
+pub spec fn comes_from(
+  hierarchy: Hierarchy,
+  fandoms: [Text],
+  others: [Text],
+  meaning: Meaning,
+) -> Bool {
+  any typed in fandoms { hierarchy.fandoms_named(typed).has(meaning) }
+    or any typed in others { can_mean(hierarchy, typed, meaning) }
+}
+
+// A tag means something that's listed under its spelling. But if it joins characters' names, the
+// only relationship that it can mean is the one that it spells out, whatever nicknames there are.
+pub spec fn can_mean(hierarchy: Hierarchy, typed: Str, meaning: Meaning) -> Bool {
+  if meaning is :relationship(_)
+      and notation.split(typed) is some(joined)
+      and every part in joined.parts { hierarchy.characters_named(part).size > 0 } {
+    spells_out(hierarchy, joined, meaning)
+  } else {
+    hierarchy.tags_named(typed).has(meaning)
+  }
+}
+
+// The relationship has the tag's bond and size, each name is a member's, and each member is named.
+pub spec fn spells_out(hierarchy: Hierarchy, joined: notation.Joined, meaning: Meaning) -> Bool {
+  meaning is :relationship(relationship)
+    and relationship.bond == joined.bond
+    and relationship.members.size == joined.parts.size
+    and every part in joined.parts {
+      any member in relationship.members {
+        hierarchy.characters_named(part).has(:character(member))
+      }
+    }
+    and every member in relationship.members {
+      any part in joined.parts { hierarchy.characters_named(part).has(:character(member)) }
+    }
 }
