@@ -1,5 +1,7 @@
 // The library's entry point. Build an Exchange once from the moderator's setup, and then check each
 // story that's submitted. Nothing here reads or writes a file.
+part proofs/exchange
+
 import json { Json }
 import ./announcement
 import ./hierarchy { Hierarchy }
@@ -45,9 +47,19 @@ pub fn Error.message(self) -> Text {
 pub type Exchange { min_words: Size, hierarchy: Hierarchy, wishes: Map<Text, Wishes> }
 
 pub fn Exchange.new(setup: Setup) -> Exchange {
+  claim if succeeds { result.min_words == setup.min_words }
+  claim if succeeds { result.hierarchy.has_themes_of(setup.hierarchy) }
+
+  // Each recipient's wishes are those in their own sign-up, and nobody else has any.
+  claim if succeeds {
+    are_wishes_of(result.wishes, result.hierarchy, setup.recipients)
+  }
+
   known = Hierarchy(setup.hierarchy) catch e { fail Error.in_hierarchy(e) }
   var wishes = Map<Text, Wishes>()
-  for recipient in setup.recipients {
+  for at, recipient in setup.recipients {
+    invariant are_wishes_of(wishes, known, setup.recipients[..at])
+
     key = names.key(recipient.name)
     if wishes.has(key) { fail Error.repeated_recipient(recipient.name) }
     wishes[key] = Wishes {
@@ -77,6 +89,9 @@ pub fn Exchange.check(self, story: Story) -> Review {
     result.verdict is :ask_moderator
   }
 
+  // The claim above only covers the calls in it that return, and for an accepted story they all do.
+  claim if result.verdict is :accept { @can_examine(story) }
+
   recipient = names.key(story.recipient)
   wishes = @wishes.get(recipient)
     else return misaddressed("{quote(story.recipient)} isn't a recipient in this exchange.")
@@ -105,4 +120,33 @@ fn misaddressed(problem: Str) -> Review {
     note_for_writer: "{notes.please_wait}\n- {problem}",
     questions_for_moderator: [problem],
   }
+}
+
+spec fn are_wishes_of(
+  wishes: Map<Text, Wishes>,
+  known: Hierarchy,
+  recipients: [Recipient],
+) -> Bool {
+  wishes.size == recipients.size and every recipient in recipients {
+    wishes.get(names.key(recipient.name)) is some(wished)
+      and tags.read_themes(known, recipient.unwanted) returns _
+      and wished.unwanted == tags.read_themes(known, recipient.unwanted)
+      and wished.requests.size == recipient.requests.size
+      and every at, request in recipient.requests {
+        tags.read(known, request.fandoms, request.tags) returns _
+          and wished.requests[at] == tags.read(known, request.fandoms, request.tags)
+      }
+  }
+}
+
+spec fn Exchange.can_examine(self, story: Story) -> Bool {
+  names.key(story.recipient) returns _
+    and names.key(story.writer) returns _
+    and @wishes.get(names.key(story.recipient)) is some(wished)
+    and tags.read(@hierarchy, story.fandoms, story.tags) returns _
+    and @hierarchy.implied_by(tags.read(@hierarchy, story.fandoms, story.tags).meanings) returns _
+    and judge.examine(@hierarchy, @min_words, wished, Gift {
+      words: story.words,
+      tags: tags.read(@hierarchy, story.fandoms, story.tags),
+    }) returns _
 }

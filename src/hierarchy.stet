@@ -92,9 +92,7 @@ pub type Hierarchy {
 }
 
 pub fn Hierarchy.new(definitions: Definitions) -> Hierarchy {
-  claim if succeeds { result.has_spellings_of(definitions.themes) }
-  claim if succeeds { result.has_links_of(definitions.themes) }
-  claim if succeeds { result.has_bond_themes_of(definitions.themes) }
+  claim if succeeds { result.has_themes_of(definitions) }
 
   var hierarchy = Hierarchy {}
   hierarchy.add_fandoms(definitions.fandoms)
@@ -399,8 +397,14 @@ pub spec fn ThemeEntry.is_under(self, other: ThemeEntry) -> Bool {
   any typed in @broader { other.has_key(tag_key(typed)) }
 }
 
+pub spec fn Hierarchy.has_themes_of(self, definitions: Definitions) -> Bool {
+  @has_spellings_of(definitions.themes)
+    and @has_links_of(definitions.themes)
+    and @has_bond_themes_of(definitions.themes)
+}
+
 // A theme is found by each of its spellings, and by no other.
-pub spec fn Hierarchy.has_spellings_of(self, themes: [ThemeEntry]) -> Bool {
+spec fn Hierarchy.has_spellings_of(self, themes: [ThemeEntry]) -> Bool {
   every key: Text {
     every name: Text {
       @tags.lists(key, :theme(name))
@@ -410,7 +414,7 @@ pub spec fn Hierarchy.has_spellings_of(self, themes: [ThemeEntry]) -> Bool {
 }
 
 // Each link that the moderator wrote is there, and no other.
-pub spec fn Hierarchy.has_links_of(self, themes: [ThemeEntry]) -> Bool {
+spec fn Hierarchy.has_links_of(self, themes: [ThemeEntry]) -> Bool {
   every narrow: Text {
     every broad: Text {
       @implies(:theme(narrow), :theme(broad)) == any theme in themes {
@@ -422,7 +426,7 @@ pub spec fn Hierarchy.has_links_of(self, themes: [ThemeEntry]) -> Bool {
 }
 
 // A romance counts as the theme that's spelled "Romance", and no other. So does a friendship.
-pub spec fn Hierarchy.has_bond_themes_of(self, themes: [ThemeEntry]) -> Bool {
+spec fn Hierarchy.has_bond_themes_of(self, themes: [ThemeEntry]) -> Bool {
   every bond: Bond {
     every name: Text {
       (@bond_themes.get(bond) is some(listed) and listed.has(name))

@@ -42,6 +42,7 @@ pub fn Findings.verdict(self) -> Verdict {
 
 pub fn examine(hierarchy: Hierarchy, min_words: Size, wishes: Wishes, gift: Gift) -> Findings {
   spec present = hierarchy.implied_by(gift.tags.meanings)
+  claim hierarchy.implied_by(gift.tags.meanings) returns _
   claim (result.verdict() is :accept)
     == (gift.words >= min_words
       and is_free_of(present, gift.tags.doubts, wishes.unwanted)
@@ -158,11 +159,11 @@ fn Contents.missing_from(self, request: Tags) -> List<Meaning> {
 
 // The terms of the claims. `present` is all that a story's clear tags imply.
 
-spec fn has_all_of(present: Set<Meaning>, request: Tags) -> Bool {
+pub spec fn has_all_of(present: Set<Meaning>, request: Tags) -> Bool {
   request.doubts.size == 0 and every wanted in request.meanings { present.has(wanted) }
 }
 
-spec fn is_free_of(present: Set<Meaning>, story_doubts: [Doubt], unwanted: Tags) -> Bool {
+pub spec fn is_free_of(present: Set<Meaning>, story_doubts: [Doubt], unwanted: Tags) -> Bool {
   unwanted.doubts.size == 0
     and every theme in unwanted.meanings { not present.has(theme) and story_doubts.size == 0 }
 }

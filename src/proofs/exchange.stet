@@ -1,0 +1,191 @@
+// Rules 1 and 2, from the setup and the story as they were typed to the verdict.
+part of exchange
+
+import ../hierarchy { ThemeEntry }
+import ../meaning { Meaning }
+import ../notation { tag_key }
+
+spec fn is_for(story: Story, recipient: Recipient) -> Bool {
+  names.key(recipient.name) returns _ and names.key(story.recipient) == names.key(recipient.name)
+}
+
+// Whether the moderator listed each of these themes beneath the next.
+spec fn leads_up(themes: [ThemeEntry], chain: [ThemeEntry]) -> Bool {
+  chain.size > 0
+    and every theme in chain { themes.has(theme) }
+    and every i in 1..chain.size { chain[i - 1].is_under(chain[i]) }
+}
+
+spec fn is_spelling_of(typed: Str, theme: ThemeEntry) -> Bool {
+  names.is_blank(typed) returns _
+    and tag_key(typed) returns _
+    and not names.is_blank(typed)
+    and theme.has_key(tag_key(typed))
+}
+
+// I'm never given a story that's tagged with a theme that I don't want, or with one beneath it,
+// whichever of their spellings the writer, the moderator and I used.
+pub proof fn an_unwanted_theme_is_never_given(
+  setup: Setup,
+  recipient: Recipient,
+  story: Story,
+  tag: Text,
+  dislike: Text,
+  chain: [ThemeEntry],
+) {
+  require setup.recipients.has(recipient), is_for(story, recipient)
+  require leads_up(setup.hierarchy.themes, chain)
+  require story.tags.has(tag), is_spelling_of(tag, chain[0])
+  require recipient.unwanted.has(dislike), is_spelling_of(dislike, chain[chain.size - 1])
+  claim if Exchange(setup) returns checker and checker.check(story) returns review {
+    review.verdict is not :accept
+  }
+
+  if Exchange(setup) returns checker
+      and checker.check(story) returns review
+      and review.verdict is :accept {
+    known = checker.hierarchy
+    accepted_by_the_sign_up(checker, setup.recipients, recipient, story)
+    a_dislike_is_read(known, setup.hierarchy, recipient.unwanted, dislike, chain[chain.size - 1])
+    a_tag_is_read(known, setup.hierarchy, story, tag, chain[0])
+    a_chain_is_followed(
+      known,
+      setup.hierarchy,
+      tags.read(known, story.fandoms, story.tags).meanings,
+      chain,
+    )
+  }
+}
+
+// An accepted story passed the judge's tests, against what its own recipient typed.
+proof fn accepted_by_the_sign_up(
+  checker: Exchange,
+  recipients: [Recipient],
+  recipient: Recipient,
+  story: Story,
+) {
+  require are_wishes_of(checker.wishes, checker.hierarchy, recipients)
+  require recipients.has(recipient), is_for(story, recipient)
+  require checker.check(story) returns _, checker.check(story).verdict is :accept
+
+  spec known = checker.hierarchy
+  spec tagged = tags.read(known, story.fandoms, story.tags)
+  spec present = known.implied_by(tagged.meanings)
+  claim checker.can_examine(story)
+  claim tags.read_themes(known, recipient.unwanted) returns _
+  claim story.words >= checker.min_words
+  claim judge.is_free_of(present, tagged.doubts, tags.read_themes(known, recipient.unwanted))
+  claim any request in recipient.requests {
+    tags.read(known, request.fandoms, request.tags) returns _
+      and judge.has_all_of(present, tags.read(known, request.fandoms, request.tags))
+  }
+
+  prove checker.can_examine(story)
+  if checker.wishes.get(names.key(story.recipient)) is some(wishes) {
+    prove wishes.unwanted == tags.read_themes(known, recipient.unwanted)
+    prove names.key(story.recipient) != names.key(story.writer)
+    findings =
+      judge.examine(known, checker.min_words, wishes, Gift { words: story.words, tags: tagged })
+    prove findings.verdict() is :accept
+    if findings.accepted_for() is some(at) {
+      prove judge.has_all_of(present, wishes.requests[at])
+      prove wishes.requests[at]
+        == tags.read(known, recipient.requests[at].fandoms, recipient.requests[at].tags)
+    }
+  }
+}
+
+proof fn a_dislike_is_read(
+  known: Hierarchy,
+  definitions: hierarchy.Definitions,
+  dislikes: [Text],
+  dislike: Text,
+  theme: ThemeEntry,
+) {
+  require known.has_themes_of(definitions), definitions.themes.has(theme)
+  require dislikes.has(dislike), is_spelling_of(dislike, theme)
+  require tags.read_themes(known, dislikes) returns _
+  claim tags.read_themes(known, dislikes).doubts.size > 0
+    or tags.read_themes(known, dislikes).meanings.has(:theme(theme.name))
+
+  prove known.tags_named(dislike) returns _
+  prove known.tags_named(dislike).has(:theme(theme.name))
+  prove known.themes_named(dislike) returns _
+  prove known.themes_named(dislike).has(:theme(theme.name))
+  prove tags.read_themes(known, dislikes).accounts_for(dislike, known.themes_named(dislike))
+}
+
+proof fn a_tag_is_read(
+  known: Hierarchy,
+  definitions: hierarchy.Definitions,
+  story: Story,
+  tag: Text,
+  theme: ThemeEntry,
+) {
+  require known.has_themes_of(definitions), definitions.themes.has(theme)
+  require story.tags.has(tag), is_spelling_of(tag, theme)
+  require tags.read(known, story.fandoms, story.tags) returns _
+  claim tags.read(known, story.fandoms, story.tags).doubts.size > 0
+    or tags.read(known, story.fandoms, story.tags).meanings.has(:theme(theme.name))
+
+  prove known.tags_named(tag) returns _
+  prove known.tags_named(tag).has(:theme(theme.name))
+  prove tags.read(known, story.fandoms, story.tags).accounts_for_tag(known, tag)
+}
+
+proof fn a_chain_is_followed(
+  known: Hierarchy,
+  definitions: hierarchy.Definitions,
+  meanings: [Meaning],
+  chain: [ThemeEntry],
+) {
+  require known.has_themes_of(definitions), leads_up(definitions.themes, chain)
+  require known.implied_by(meanings) returns _
+  require meanings.has(:theme(chain[0].name))
+  claim known.implied_by(meanings).has(:theme(chain[chain.size - 1].name))
+
+  present = known.implied_by(meanings)
+  prove every i in 1..chain.size {
+    known.implies(:theme(chain[i - 1].name), :theme(chain[i].name))
+  }
+
+  prove every i in 0..chain.size { present.has(:theme(chain[i].name)) }
+}
+
+// Whether the story has something that each of the request's fandoms and tags can mean.
+spec fn meets(known: Hierarchy, present: Set<Meaning>, request: Request) -> Bool {
+  every typed in request.fandoms {
+    names.is_blank(typed) or (known.fandoms_named(typed) is [wanted] and present.has(wanted))
+  }
+    and every typed in request.tags {
+      names.is_blank(typed)
+        or any wanted: Meaning { present.has(wanted) and tags.can_mean(known, typed, wanted) }
+    }
+}
+
+// A story that I'm given is long enough, and has all that I typed in one and the same request.
+pub proof fn one_whole_request_is_met(setup: Setup, recipient: Recipient, story: Story) {
+  require setup.recipients.has(recipient), is_for(story, recipient)
+  claim if Exchange(setup) returns checker
+      and checker.check(story) returns review
+      and review.verdict is :accept {
+    known = checker.hierarchy
+    present = known.implied_by(tags.read(known, story.fandoms, story.tags).meanings)
+    story.words >= setup.min_words
+      and any request in recipient.requests { meets(known, present, request) }
+  }
+
+  if Exchange(setup) returns checker
+      and checker.check(story) returns review
+      and review.verdict is :accept {
+    known = checker.hierarchy
+    accepted_by_the_sign_up(checker, setup.recipients, recipient, story)
+    present = known.implied_by(tags.read(known, story.fandoms, story.tags).meanings)
+    prove every request in recipient.requests {
+      if tags.read(known, request.fandoms, request.tags) returns _
+          and judge.has_all_of(present, tags.read(known, request.fandoms, request.tags)) {
+        meets(known, present, request)
+      }
+    }
+  }
+}
