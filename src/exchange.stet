@@ -57,9 +57,7 @@ pub fn Exchange.new(setup: Setup) -> Exchange {
 
   known = Hierarchy(setup.hierarchy) catch e { fail Error.in_hierarchy(e) }
   var wishes = Map<Text, Wishes>()
-  for at, recipient in setup.recipients {
-    invariant are_wishes_of(wishes, known, setup.recipients[..at])
-
+  for recipient in setup.recipients {
     key = names.key(recipient.name)
     if wishes.has(key) { fail Error.repeated_recipient(recipient.name) }
     wishes[key] = Wishes {

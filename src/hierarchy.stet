@@ -308,11 +308,7 @@ fn find_broader(tags: Index, theme: ThemeEntry) -> List<Text> {
   }
 
   var above = List<Text>()
-  for at, typed in theme.broader {
-    invariant every name: Text {
-      above.has(name) == tags.lists_any(theme.broader[..at], :theme(name))
-    }
-
+  for typed in theme.broader {
     found = tags.theme_names(typed)
     [broader] = found else fail Error.unclear_broader(theme.name, typed)
     above.push(broader)

@@ -42,7 +42,7 @@ pub fn Findings.verdict(self) -> Verdict {
 
 pub fn examine(hierarchy: Hierarchy, min_words: Size, wishes: Wishes, gift: Gift) -> Findings {
   spec present = hierarchy.implied_by(gift.tags.meanings)
-  claim hierarchy.implied_by(gift.tags.meanings) returns _
+  claim hierarchy.implied_by(gift.tags.meanings) returns _  // so that callers can use the rest
   claim (result.verdict() is :accept)
     == (gift.words >= min_words
       and is_free_of(present, gift.tags.doubts, wishes.unwanted)

@@ -21,7 +21,6 @@ pub fn read(hierarchy: Hierarchy, fandoms: [Text], others: [Text]) -> Tags {
   var tags = Tags {}
   for at, typed in fandoms {
     invariant every done in fandoms[..at] { tags.accounts_for(done, hierarchy.fandoms_named(done)) }
-    invariant every meaning in tags.meanings { comes_from(hierarchy, fandoms, others, meaning) }
 
     tags.add(typed, :fandom, hierarchy.fandoms_named(typed))
   }
@@ -29,9 +28,7 @@ pub fn read(hierarchy: Hierarchy, fandoms: [Text], others: [Text]) -> Tags {
   // An unclear fandom could be anyone's, so then no character is more likely than another.
   setting = Setting { fandoms: if tags.doubts.is_empty() { tags.meanings } else { [] } }
   for at, typed in others {
-    invariant every done in fandoms { tags.accounts_for(done, hierarchy.fandoms_named(done)) }
     invariant every done in others[..at] { tags.accounts_for_tag(hierarchy, done) }
-    invariant every meaning in tags.meanings { comes_from(hierarchy, fandoms, others, meaning) }
 
     tags.add_tag(hierarchy, setting, typed)
   }
@@ -47,11 +44,7 @@ pub fn read_themes(hierarchy: Hierarchy, themes: [Text]) -> Tags {
   }
 
   var tags = Tags {}
-  for at, typed in themes {
-    invariant every done in themes[..at] { tags.accounts_for(done, hierarchy.themes_named(done)) }
-
-    tags.add(typed, :theme, hierarchy.themes_named(typed))
-  }
+  for typed in themes { tags.add(typed, :theme, hierarchy.themes_named(typed)) }
 
   tags
 }
@@ -88,7 +81,6 @@ fn Tags.add_relationship(
 
   var members = List<Character>()
   for at, typed in joined.parts {
-    invariant @includes(old self) and @meanings == old @meanings and members.size <= at
     invariant if members.size == at {
       every i in 0..at {
         hierarchy.characters_named(joined.parts[i]).has(:character(members[i]))

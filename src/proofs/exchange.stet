@@ -80,13 +80,10 @@ proof fn accepted_by_the_sign_up(
       and judge.has_all_of(present, tags.read(known, request.fandoms, request.tags))
   }
 
-  prove checker.can_examine(story)
   if checker.wishes.get(names.key(story.recipient)) is some(wishes) {
-    prove wishes.unwanted == tags.read_themes(known, recipient.unwanted)
     prove names.key(story.recipient) != names.key(story.writer)
     findings =
       judge.examine(known, checker.min_words, wishes, Gift { words: story.words, tags: tagged })
-    prove findings.verdict() is :accept
     if findings.accepted_for() is some(at) {
       prove judge.has_all_of(present, wishes.requests[at])
       prove wishes.requests[at]
@@ -144,12 +141,12 @@ proof fn a_chain_is_followed(
   require meanings.has(:theme(chain[0].name))
   claim known.implied_by(meanings).has(:theme(chain[chain.size - 1].name))
 
-  present = known.implied_by(meanings)
   prove every i in 1..chain.size {
     known.implies(:theme(chain[i - 1].name), :theme(chain[i].name))
   }
 
-  prove every i in 0..chain.size { present.has(:theme(chain[i].name)) }
+  // So each theme is implied, by induction up the chain.
+  prove every i in 0..chain.size { known.implied_by(meanings).has(:theme(chain[i].name)) }
 }
 
 // Whether the story has something that each of the request's fandoms and tags can mean.

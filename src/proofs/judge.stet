@@ -45,6 +45,8 @@ pub proof fn no_verdict_is_a_guess(
     only_doubts_add(hierarchy, clearer_gift.tags.meanings, gift.tags.doubts, gift.tags.meanings)
     before = Contents { certain: present, doubts: gift.tags.doubts }
     after = Contents { certain: later, doubts: clearer_gift.tags.doubts }
+
+    // This is all that the two lemmas need to know about the story.
     prove grows_into(before, after)
     acceptance_stands(before, wishes, after, clearer_wishes)
     faults_stand(hierarchy, before, wishes, after, clearer_wishes)
@@ -78,15 +80,6 @@ proof fn acceptance_stands(before: Contents, wishes: Wishes, after: Contents, cl
   claim if any request in wishes.requests { has_all_of(before.certain, request) } {
     any request in clearer.requests { has_all_of(after.certain, request) }
   }
-
-  clear_tags_stay(wishes.unwanted, clearer.unwanted)
-  prove every at in 0..wishes.requests.size {
-    if has_all_of(before.certain, wishes.requests[at]) {
-      has_all_of(after.certain, clearer.requests[at])
-    }
-  } by {
-    clear_tags_stay(wishes.requests[at], clearer.requests[at])
-  }
 }
 
 proof fn faults_stand(
@@ -104,12 +97,6 @@ proof fn faults_stand(
 
   claim if has_unasked_theme(hierarchy, before.certain, before.doubts, wishes) {
     has_unasked_theme(hierarchy, after.certain, after.doubts, clearer)
-  }
-
-  prove every at in 0..wishes.requests.size {
-    if is_in_reach(after.certain, after.doubts, clearer.requests[at]) {
-      is_in_reach(before.certain, before.doubts, wishes.requests[at])
-    }
   }
 
   prove every at in 0..wishes.requests.size {
@@ -131,8 +118,6 @@ proof fn clear_tags_stay(before: Tags, after: Tags) {
   claim if before.doubts.size == 0 {
     after.doubts.size == 0 and every meaning in after.meanings { before.meanings.has(meaning) }
   }
-
-  if after.doubts.size > 0 { prove after.doubts.has(after.doubts[0]) }
 }
 
 // If `meanings` only goes beyond `known` by what the doubts could be, so does all that it implies.
