@@ -1,3 +1,4 @@
+import json
 import ./hierarchy { CharacterEntry, Definitions, FandomEntry, RelationshipEntry }
 import ./sample { sample_hierarchy }
 
@@ -150,4 +151,19 @@ test "a nickname with one name in it is a doubt where that could be someone else
 
 test "a nickname with no name in it means the same in any fandom" {
   expect among_namesakes([each("HL", "Starfall")], "Samira") == ["Mira (HL)/Sam (HL)"]
+}
+
+test "a shared nickname means the relationship whose members are all from the story's fandoms" {
+  hierarchy = Hierarchy(Definitions {
+    ..json.decode_strict<Definitions>(sample.sample_json),
+    relationships: [
+      RelationshipEntry { name: "Jo/Ben", synonyms: ["Endgame"] },
+      RelationshipEntry { name: "Jo/Death", synonyms: ["Endgame"] },
+    ],
+  })
+
+  expect read(hierarchy, ["HL"], ["Endgame"]).summary(hierarchy) == ["Harbor Lights", "Ben Holt/Jo"]
+  fandoms: List<Text> = each(["Starfall"], ["HL", "Starfall"])
+  expect read(hierarchy, fandoms, ["Endgame"]).summary(hierarchy).last()
+    == "Endgame? Ben Holt/Jo | Death (Starfall)/Jo"
 }
