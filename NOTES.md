@@ -33,13 +33,15 @@
   relationship. The order of its parts doesn't matter either.
 - A nickname that's made of characters' names alone is read by those names, as if it weren't listed.
   One such as "Sam/Doc" is unclear in a story whose fandoms have another Sam, or aren't known.
-- A / or & between a ( and its ) is part of a name. A tag that mixes the two signs is split at the /.
+- A / or & between a ( and its ) is part of a name. A tag that mixes the two signs is split at the
+  /.
 - A character may appear twice in a relationship, so "Sam/Sam/Jo" isn't "Sam/Jo".
 - A character from another fandom may be tagged, if the name is clear. If any of a story's fandoms
   is unclear, none of them settles a shared name.
 - An unclear fandom might be any fandom, and any other unclear tag might be any character,
-  relationship or theme. Either kind might be an unwanted theme. So a story with an unwanted theme
-  goes to the moderator if it might fill a request that has an unclear tag.
+  relationship or theme. Either kind might be an unwanted theme, but an unclear fandom can't fill a
+  request for one. An unwanted theme isn't a certain fault if the story might fill a request that
+  has an unclear tag.
 - A fault that's certain means "revise", even if there are questions too. The moderator still sees
   those.
 - If a story fills several requests, it's accepted for the first. A request with no fandoms and no
@@ -51,8 +53,8 @@
   happens to be in that, even within a word, it's "You have a gift!", or failing that "🎁".
 - A setup is refused if a recipient is listed twice, a theme is beneath itself, a broader theme or a
   listed relationship is unclear, or a nickname reads as a relationship of another bond or size, or
-  between other people. A nickname reads as a relationship if all of its parts are characters' names,
-  or if one is a name in a member's fandom.
+  between other people. A nickname reads as a relationship if all of its parts are characters'
+  names, or if one is a name in a member's fandom.
 - Entries may share a synonym. But a setup is refused if a main name is also a name or a synonym of
   another theme, another fandom, or another character in the same fandom, or if two themes share
   "Romance" or "Friendship".

@@ -45,12 +45,12 @@ request's fandoms and tags.
 
 - A theme counts as every theme above it, so "Baking" fills a request for "Fluff", and "Drowning" is
   excluded by "Character Death".
-- `Sam/Mira` is a romance and `Sam & Mira` a friendship, with any number of people in any order. Only
-  the same bond between exactly the same people fills a request for one.
+- `Sam/Mira` is a romance and `Sam & Mira` a friendship, with any number of people in any order.
+  Only the same bond between exactly the same people fills a request for one.
 - A relationship counts as each of its characters. It also counts as the theme "Romance" or
   "Friendship", if the hierarchy has that as a name or a synonym.
 - A shared name means the character from the story's or the request's own fandoms. If that doesn't
-  settle it, write `Sam (Starfall)`.
+  settle it, write `Sam (Starfall)`. Listing `Sam/Mira` as one pair's nickname doesn't change that.
 
 ## The library
 
@@ -78,22 +78,60 @@ fn main() {
 
 ## What's proved, and what isn't
 
-These are proved, given the hierarchy as it was loaded and the tags as they were read:
+### Proved
 
-- A story for someone else in the exchange is accepted exactly when it's long enough, has all of one
-  request, and has no unwanted theme, and no unclear tag is in that request, among the unwanted
-  themes, or (if anything is unwanted) on the story. No other story is accepted.
-- A story isn't accepted if one of its tags is an unwanted theme, or is any number of levels beneath
-  one.
+From the setup and the story as they were typed:
+
+- A story isn't accepted if one of its `tags` is a theme that its recipient doesn't want, or one
+  that the moderator put any number of levels beneath it, whichever names or synonyms were used.
+- An accepted story is long enough, and has something that each fandom and tag of one and the same
+  request can mean.
+- The loaded hierarchy has exactly the moderator's themes, with their spellings and `broader` links.
+  A romance or a friendship counts as the theme of that name.
+- A fandom, a tag or a dislike that isn't blank is never dropped. It's either read as something that
+  it can mean, or marked as unclear. Nothing is read that wasn't typed.
+- A tag that joins characters' names is never read as a relationship of another bond or size, with
+  someone whom it doesn't name or without someone whom it does, whatever nicknames are listed.
+- There's a message for the recipient exactly when the story is accepted.
+
+Given the tags as they were read, a story for someone else in the exchange is:
+
+- **accepted** exactly when it's long enough, has all of one request, and has no unwanted theme, and
+  no unclear tag is in that request, among the unwanted themes, or (if anything is unwanted) on the
+  story.
+- **sent back to revise** exactly when it's too short, or there are requests and it couldn't fill
+  any whatever its unclear tags mean, or it has an unwanted theme that no request within its reach
+  might call for.
+- **sent to the moderator** otherwise, and then there's at least one question.
+
+Any other story goes to the moderator too. Also given the tags as they were read:
+
+- An accept or a revise stays the same whatever the unclear tags turn out to mean, on the story, in
+  the requests or among the dislikes. That supposes that an unclear fandom turns out to be a fandom,
+  and that no other tag does.
 - A requested relationship or fandom is only filled by a tag for that very one.
 - Two relationships are the same exactly when they have the same bond and the same characters, in
   any order.
-- There's a message for the recipient exactly when the story is accepted.
 
-That message is checked for the writer's name on every call, ignoring case. It's proved that none
-skips the check, and tested that a wording without the name is always found.
+The proofs cover the calls that return. They take the code's word for which spellings are the same,
+which tags are blank, where a tag splits at / or &, and which characters, fandoms and nicknames a
+spelling finds. They'd also hold if every setup were refused, or every tag were marked as unclear.
 
-The rest is only tested: loading the hierarchy, reading typed tags (synonyms, shared names and the
-signs in a relationship), choosing between "revise" and "ask the moderator", the notes and the
-command. src/model.tests compares the verdicts with a plain model on generated exchanges.
-test/large.sh checks 9,000 stories against 90,000 tags, which takes about two seconds.
+### Checked on every call
+
+The recipient's message is checked for the writer's name, ignoring case. It's proved that none skips
+the check, and tested that a wording without the name is always found.
+
+### Only tested
+
+- All that the proofs take the code's word for, including that the typed order of a relationship's
+  characters changes nothing.
+- Which setups are refused, such as one whose nickname names other people.
+- That a clear tag is read without a question, and which character or relationship a shared name
+  means.
+- The notes, the questions' wording, reading the files and printing the report.
+
+src/model.tests compares the verdicts with a plain model on generated exchanges. They have
+crossovers, shared names, nicknames, "Romance" and "Friendship" themes, and unknown tags in every
+list. It also checks that an accept or a revise stands once an unknown tag or a shared name is typed
+clearly. test/large.sh checks 9,000 stories against 90,000 tags, which takes about a second.
