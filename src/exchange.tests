@@ -111,3 +111,22 @@ test "the message never has the writer's name, whatever it is" (writer: Name) {
   expect (result.message_for_recipient is none) == (names.key(writer) == "juniper")
   if result.message_for_recipient is some(message) { expect not message.contains(writer) }
 }
+
+// "Jekyll/Hyde" is one character in League, and two in Glass. "Cloak & Dagger" is also a theme.
+fn verdict_in_glass(requested: List<Text>, unwanted: List<Text>, tag: Text) -> Verdict {
+  known = json.decode_strict<hierarchy.Definitions>(sample.lookalikes_json)
+  requests: List<Request> = [Request { fandoms: ["Glass"], tags: requested }]
+  recipients: List<Recipient> = [Recipient { name: "Juniper", requests, unwanted }]
+  exchange = Exchange(Setup { min_words: 1000, hierarchy: known, recipients })
+  exchange.check(Story { ..story_with([tag]), fandoms: ["Glass"] }).verdict
+}
+
+test "a character from another fandom doesn't hide a romance of the same name" {
+  expect verdict_in_glass([], ["Romance"], "Jekyll/Hyde") == :revise
+  expect verdict_in_glass(["Henry Jekyll/Edward Hyde"], [], "Jekyll/Hyde") == :accept
+}
+
+test "a tag that could be a theme or a friendship goes to the moderator" {
+  expect verdict_in_glass([], ["Friendship"], "Cloak & Dagger") == :ask_moderator
+  expect verdict_in_glass(["Tyrone & Tandy"], [], "Cloak & Dagger") == :ask_moderator
+}
