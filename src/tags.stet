@@ -18,6 +18,14 @@ pub fn read(hierarchy: Hierarchy, fandoms: [Text], others: [Text]) -> Tags {
   claim every typed in others { result.accounts_for_tag(hierarchy, typed) }
   claim every meaning in result.meanings { comes_from(hierarchy, fandoms, others, meaning) }
 
+  // Whatever else is listed under its spelling, a relationship within the cast is never missed.
+  claim every typed in others {
+    if notation.split(typed) is some(joined)
+        and every part in joined.parts { is_in_cast(hierarchy, fandoms, part) } {
+      result.doubts_about(typed) or result.accounts_for_relationship(hierarchy, joined)
+    }
+  }
+
   var tags = Tags {}
   for at, typed in fandoms {
     invariant every done in fandoms[..at] { tags.accounts_for(done, hierarchy.fandoms_named(done)) }
@@ -73,8 +81,7 @@ fn Tags.add_relationship(
   joined: notation.Joined,
 ) {
   claim @includes(old self)
-  claim (any doubt in @doubts { joined.parts.has(doubt.typed) })
-    or any meaning in @meanings { spells_out(hierarchy, joined, meaning) }
+  claim @accounts_for_relationship(hierarchy, joined)
   claim every meaning in @meanings {
     (old @meanings).has(meaning) or spells_out(hierarchy, joined, meaning)
   }
@@ -175,6 +182,26 @@ pub spec fn Tags.accounts_for_tag(self, hierarchy: Hierarchy, typed: Str) -> Boo
         other is not :theme(_) or other == meaning
       }
     }
+}
+
+// The relationship that the names spell out was read, or else one of them became a doubt.
+spec fn Tags.accounts_for_relationship(
+  self,
+  hierarchy: Hierarchy,
+  joined: notation.Joined,
+) -> Bool {
+  (any doubt in @doubts { joined.parts.has(doubt.typed) })
+    or any meaning in @meanings { spells_out(hierarchy, joined, meaning) }
+}
+
+// Whether a character in one of these fandoms has this name.
+spec fn is_in_cast(hierarchy: Hierarchy, fandoms: [Text], name: Str) -> Bool {
+  any typed in fandoms {
+    not names.is_blank(typed) and any named in hierarchy.characters_named(name) {
+      named is :character(character)
+        and hierarchy.fandoms_named(typed).has(:fandom(character.fandom))
+    }
+  }
 }
 
 spec fn Tags.doubts_about(self, typed: Str) -> Bool {
