@@ -29,8 +29,10 @@
   shape of an apostrophe. Accents count.
 - Blank tags are ignored. A blank name in the hierarchy, or for a writer or a listed recipient, is
   refused.
-- A theme or a character that the hierarchy lists, such as "Hurt/Comfort", is never read as a
-  relationship. The order of its parts doesn't matter either.
+- A theme or a character may have a / or an & in its name, such as "Hurt/Comfort", and the order of
+  its parts doesn't matter. If those are all characters' names too, the tag means whichever fits
+  the story's or the request's fandoms, and a theme fits any. If both fit or neither does, it's
+  unclear, and needs a synonym or a name such as "Cloak (Glass)".
 - A nickname that's made of characters' names alone is read by those names, as if it weren't listed.
   One such as "Sam/Doc" is unclear in a story whose fandoms have another Sam, or aren't known.
 - A / or & between a ( and its ) is part of a name. A tag that mixes the two signs is split at the

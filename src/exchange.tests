@@ -113,20 +113,23 @@ test "the message never has the writer's name, whatever it is" (writer: Name) {
 }
 
 // "Jekyll/Hyde" is one character in League, and two in Glass. "Cloak & Dagger" is also a theme.
-fn verdict_in_glass(requested: List<Text>, unwanted: List<Text>, tag: Text) -> Verdict {
+fn review_in_glass(requested: List<Text>, unwanted: List<Text>, tag: Text) -> Review {
   known = json.decode_strict<hierarchy.Definitions>(sample.lookalikes_json)
   requests: List<Request> = [Request { fandoms: ["Glass"], tags: requested }]
   recipients: List<Recipient> = [Recipient { name: "Juniper", requests, unwanted }]
   exchange = Exchange(Setup { min_words: 1000, hierarchy: known, recipients })
-  exchange.check(Story { ..story_with([tag]), fandoms: ["Glass"] }).verdict
+  exchange.check(Story { ..story_with([tag]), fandoms: ["Glass"] })
 }
 
 test "a character from another fandom doesn't hide a romance of the same name" {
-  expect verdict_in_glass([], ["Romance"], "Jekyll/Hyde") == :revise
-  expect verdict_in_glass(["Henry Jekyll/Edward Hyde"], [], "Jekyll/Hyde") == :accept
+  expect review_in_glass([], ["Romance"], "Jekyll/Hyde").verdict == :revise
+  expect review_in_glass(["Henry Jekyll/Edward Hyde"], [], "Jekyll/Hyde").verdict == :accept
 }
 
 test "a tag that could be a theme or a friendship goes to the moderator" {
-  expect verdict_in_glass([], ["Friendship"], "Cloak & Dagger") == :ask_moderator
-  expect verdict_in_glass(["Tyrone & Tandy"], [], "Cloak & Dagger") == :ask_moderator
+  expect review_in_glass([], ["Friendship"], "Cloak & Dagger").verdict == :ask_moderator
+  expect review_in_glass(["Tyrone & Tandy"], [], "Cloak & Dagger").verdict == :ask_moderator
+  expect review_in_glass([], ["Friendship"], "Dagger & Cloak").questions_for_moderator == [
+    "The story's tag “Dagger & Cloak” could mean “Cloak & Dagger” as it's listed, or a friendship between the characters that it names.",
+  ]
 }

@@ -114,7 +114,9 @@ fn describe_question(hierarchy: Hierarchy, question: Question) -> Text {
 fn describe_doubt(hierarchy: Hierarchy, doubt: Doubt) -> Text {
   subject = "{doubt.expected.name} {quote(doubt.typed)}"
   if doubt.candidates.is_empty() { return "{subject} isn't in the tag hierarchy" }
-  "{subject} could mean {list(hierarchy, doubt.candidates, "or")}"
+  text = "{subject} could mean {list(hierarchy, doubt.candidates, "or")}"
+  bond = doubt.or_bond else return text
+  "{text} as it's listed, or a {bond.name} between the characters that it names"
 }
 
 // Lists meanings as in “A”, “B” and “C”.

@@ -1,14 +1,15 @@
 // Works out what a list of typed tags means. A tag that could mean several things, or nothing that
 // the hierarchy has, becomes a doubt. It's never guessed at, and never dropped.
 import ./hierarchy { Hierarchy }
-import ./meaning { Character, Meaning, Relationship }
+import ./meaning { Bond, Character, Meaning, Relationship }
 import ./names
 import ./notation
 
 pub data Tags { meanings: List<Meaning> = [], doubts: List<Doubt> = [] }
 
-// `candidates` has what it could mean, and is empty if the hierarchy doesn't have it.
-pub data Doubt { typed: Text, expected: Kind, candidates: List<Meaning> }
+// `candidates` has what it could mean, and is empty if the hierarchy doesn't have it. If
+// `or_bond` is set, it could also mean that bond between the characters whose names it joins.
+pub data Doubt { typed: Text, expected: Kind, candidates: List<Meaning>, or_bond: Bond? = none }
 
 pub type Kind = fandom | character | theme | tag
 
@@ -35,8 +36,15 @@ pub fn read(hierarchy: Hierarchy, fandoms: [Text], others: [Text]) -> Tags {
 
   // An unclear fandom could be anyone's, so then no character is more likely than another.
   setting = Setting { fandoms: if tags.doubts.is_empty() { tags.meanings } else { [] } }
+  prove every name: Text {
+    if is_in_cast(hierarchy, fandoms, name) {
+      any named in hierarchy.characters_named(name) { setting.allows(named) }
+    }
+  }
+
   for at, typed in others {
     invariant every done in others[..at] { tags.accounts_for_tag(hierarchy, done) }
+    invariant every done in others[..at] { tags.misses_no_relationship(hierarchy, setting, done) }
 
     tags.add_tag(hierarchy, setting, typed)
   }
@@ -59,15 +67,18 @@ pub fn read_themes(hierarchy: Hierarchy, themes: [Text]) -> Tags {
 
 fn Tags.add_tag(edit self, hierarchy: Hierarchy, setting: Setting, typed: Str) {
   claim @includes(old self) and @accounts_for_tag(hierarchy, typed)
+  claim @misses_no_relationship(hierarchy, setting, typed)
   claim every meaning in @meanings {
     (old @meanings).has(meaning) or can_mean(hierarchy, typed, meaning)
   }
 
   candidates = setting.narrow(hierarchy.tags_named(typed))
-  if notation.split(typed) is some(joined)
-      and joined.parts.any(part => hierarchy.is_character(part))
+  joined = notation.split(typed) else return @add(typed, :tag, candidates)
+  if joined.parts.any(part => hierarchy.is_character(part))
       and candidates.all(listed => setting.sets_aside(hierarchy, listed, joined)) {
     @add_relationship(hierarchy, setting, joined)
+  } else if setting.is_torn(hierarchy, candidates, joined) {
+    @doubts.push_unique(Doubt { typed, expected: :tag, candidates, or_bond: joined.bond })
   } else {
     @add(typed, :tag, candidates)
   }
@@ -146,19 +157,39 @@ fn Setting.has(self, character: Character) -> Bool {
   @fandoms.is_empty() or @fandoms.has(:fandom(character.fandom))
 }
 
-// A nickname never overrules the names in it. It's set aside if it's made of names alone, or if one
-// of them could mean someone else in this setting.
+fn Setting.has_all_named(self, hierarchy: Hierarchy, joined: notation.Joined) -> Bool {
+  joined.parts.all(part => hierarchy.characters_named(part).any(named => @allows(named)))
+}
+
+// Whether the names in a tag overrule something that's listed under its spelling. A nickname is set
+// aside if it's made of names alone, or if one of them could mean someone else in this setting. A
+// character is set aside if they're from elsewhere, and the people named are all from here.
 fn Setting.sets_aside(
   self,
   hierarchy: Hierarchy,
   listed: Meaning,
   joined: notation.Joined,
 ) -> Bool {
+  if listed is :character(visitor) {
+    return not @has(visitor) and @has_all_named(hierarchy, joined)
+  }
+
   :relationship(nicknamed) = listed else return false
   joined.parts.all(part => hierarchy.is_character(part))
     or joined.parts.any(part => hierarchy.characters_named(part).any(named => {
       named is :character(character) and @has(character) and not nicknamed.members.has(character)
     }))
+}
+
+// Whether the relationship that a tag spells out fits this setting as well as its candidates do.
+fn Setting.is_torn(
+  self,
+  hierarchy: Hierarchy,
+  candidates: [Meaning],
+  joined: notation.Joined,
+) -> Bool {
+  if candidates.any(listed => @allows(listed)) { return @has_all_named(hierarchy, joined) }
+  joined.parts.all(part => hierarchy.is_character(part))
 }
 
 // The terms of the claims.
@@ -192,6 +223,19 @@ spec fn Tags.accounts_for_relationship(
 ) -> Bool {
   (any doubt in @doubts { joined.parts.has(doubt.typed) })
     or any meaning in @meanings { spells_out(hierarchy, joined, meaning) }
+}
+
+spec fn Tags.misses_no_relationship(
+  self,
+  hierarchy: Hierarchy,
+  setting: Setting,
+  typed: Str,
+) -> Bool {
+  if notation.split(typed) is some(joined) and every part in joined.parts {
+    any named in hierarchy.characters_named(part) { setting.allows(named) }
+  } {
+    @doubts_about(typed) or @accounts_for_relationship(hierarchy, joined)
+  }
 }
 
 // Whether a character in one of these fandoms has this name.

@@ -167,3 +167,25 @@ test "a shared nickname means the relationship whose members are all from the st
   expect read(hierarchy, fandoms, ["Endgame"]).summary(hierarchy).last()
     == "Endgame? Ben Holt/Jo | Death (Starfall)/Jo"
 }
+
+fn among_lookalikes(fandoms: List<Text>, typed: Str) -> Tags {
+  tags = read(sample.hierarchy_from(sample.lookalikes_json), fandoms, [typed])
+  Tags { ..tags, meanings: tags.meanings[fandoms.size..] }
+}
+
+test "the fandoms say whether a tag is one character or a relationship" {
+  typed = each("Jekyll/Hyde", "hyde / jekyll")
+  expect among_lookalikes(["League"], typed) is Tags { meanings: [:character(_)], doubts: [] }
+  expect among_lookalikes(["Glass"], typed) is Tags { meanings: [:relationship(_)], doubts: [] }
+  expect among_lookalikes(each(["League", "Glass"], ["Moon"], []), typed)
+    is Tags { meanings: [], doubts: [Doubt { or_bond: some(:romance), .. }] }
+}
+
+test "a theme is a doubt only where it could be a relationship within the cast" {
+  expect among_lookalikes(["Moon"], "Cloak & Dagger")
+    == Tags { meanings: [:theme("Cloak & Dagger")] }
+  expect among_lookalikes(each(["Glass"], []), "Cloak & Dagger")
+    is Tags { meanings: [], doubts: [Doubt { or_bond: some(:friendship), .. }] }
+  expect among_lookalikes(["Glass"], "Cloak (Glass) & Dagger")
+    is Tags { meanings: [:relationship(_)], doubts: [] }
+}
