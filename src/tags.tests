@@ -189,3 +189,14 @@ test "a theme is a doubt only where it could be a relationship within the cast" 
   expect among_lookalikes(["Glass"], "Cloak (Glass) & Dagger")
     is Tags { meanings: [:relationship(_)], doubts: [] }
 }
+
+test "the order doesn't matter if one name opens a parenthesis and another closes one" {
+  characters: List<CharacterEntry> = [
+    CharacterEntry { name: "Sad :(" },
+    CharacterEntry { name: "Happy :)" },
+  ]
+
+  hierarchy = Hierarchy(Definitions { fandoms: [FandomEntry { name: "Moods", characters }] })
+  expect read(hierarchy, [], ["Sad :(/Happy :)"]).meanings
+    == read(hierarchy, [], ["Happy :)/Sad :("]).meanings
+}
