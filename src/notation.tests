@@ -18,6 +18,32 @@ test "a tag splits into the parts that were joined, in any order" (parts: Parts,
   expect split(typed.reversed().join(bond.sign)) == joined
 }
 
+table Piece | typed: Str {
+  letter    | "a"
+  opening   | "("
+  closing   | ")"
+  slash     | "/"
+  ampersand | "&"
+}
+
+type OddName = List<Piece> where 1 <= it.size <= 3
+type OddNames = List<OddName> where 2 <= it.size <= 3
+
+fn splits_back(typed: [Text], bond: Bond) -> Bool {
+  split(typed.join(bond.sign)) is some(joined)
+    and joined.bond == bond
+    and joined.parts.sorted() == typed.sorted()
+}
+
+test "names that are found in one order are found in every order" (odd: OddNames, bond: Bond) {
+  typed: List<Text> = odd.map(name => name.map(piece => piece.typed).join(""))
+  for start in 0..typed.size {
+    rotated = typed[start..] + typed[..start]
+    expect splits_back(rotated, bond) == splits_back(typed, bond)
+    expect splits_back(rotated.reversed(), bond) == splits_back(typed, bond)
+  }
+}
+
 test "any text can be split, and only a sign splits it" (typed: Text) {
   if split(typed) is some(joined) {
     expect joined.parts.size >= 2 and typed.contains(joined.bond.sign.trim())
