@@ -36,7 +36,8 @@
 - A nickname that's made of characters' names alone is read by those names, as if it weren't listed.
   One such as "Sam/Doc" is unclear in a story whose fandoms have another Sam, or aren't known.
 - A / or & between a ( and its ) is part of a name. A tag that mixes the two signs is split at the
-  /.
+  /. One that joins a name with a stray ( to a name with a stray ) is unclear in every order, so
+  one of them needs a synonym.
 - A character may appear twice in a relationship, so "Sam/Sam/Jo" isn't "Sam/Jo".
 - A character from another fandom may be tagged, if the name is clear. If any of a story's fandoms
   is unclear, none of them settles a shared name.

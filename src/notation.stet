@@ -32,20 +32,24 @@ fn split_at(typed: Str, sign: u8, bond: Bond) -> Joined? {
 }
 
 // A sign in parentheses is part of a name, as in "Sam (Dungeons & Dragons)". One that's never
-// closed hides nothing, or it would matter whether the name that has it came first or last.
+// closed hides nothing, or it would matter whether the name that has it came first or last. With
+// a stray ) as well, there's no split at all, since in another order the two would pair up.
 fn find_signs(typed: Str, sign: u8) -> List<Int> {
-  var found = List<Int>(), found_before_opening = List<Size>()
+  var found = List<Int>(), found_before_opening = List<Size>(), has_stray_closing = false
   for at, byte in typed.bytes {
     if byte == sign {
       found.push(at)
     } else if byte == '(' {
       found_before_opening.push(found.size)
-    } else if byte == ')' and found_before_opening.pop() is some(count) {
-      found.truncate(count)
+    } else if byte == ')' {
+      match found_before_opening.pop() {
+        some(count) => found.truncate(count)
+        none => has_stray_closing = true
+      }
     }
   }
 
-  found
+  if has_stray_closing and not found_before_opening.is_empty() { [] } else { found }
 }
 
 expect split("Sam") is none and split("Sam (Fate/Stars & Dust)") is none
@@ -53,3 +57,5 @@ expect split("Sam / mira/Jo") == Joined { bond: :romance, parts: ["Jo", "mira", 
 expect split("Sam (A/B)&Jo") == Joined { bond: :friendship, parts: ["Jo", "Sam (A/B)"] }
 expect tag_key("Sam/Mira") == tag_key("MIRA / Sam") and tag_key("Sam/Mira") != tag_key("Sam & Mira")
 expect split("Sad :(/Jo (A/B)") == Joined { bond: :romance, parts: ["Jo (A/B)", "Sad :("] }
+expect split("Happy :)/Jo") == Joined { bond: :romance, parts: ["Happy :)", "Jo"] }
+expect split("Happy :)/Sad :(") is none
