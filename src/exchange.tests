@@ -133,3 +133,13 @@ test "a tag that could be a theme or a friendship goes to the moderator" {
     "The story's tag “Dagger & Cloak” could mean “Cloak & Dagger” as it's listed, or a friendship between the characters that it names.",
   ]
 }
+
+test "a writer who's told to add a theme hears that it's in the wrong list" {
+  story = Story { ..story_with(["Sam (Starfall)"]), fandoms: ["Starfall", "Fluff"] }
+  result = exchange_of([Recipient { ..juniper(), unwanted: [] }]).check(story)
+  expect result.note_for_writer.lines().last_items(3) == [
+    "- Request 1 still needs “Fluff”.",
+    "- Request 2 still needs “Harbor Lights” and “Mira Holt & Sam Reyes”.",
+    "- Your fandom “Fluff” is listed as a theme, and not as a fandom.",
+  ]
+}
