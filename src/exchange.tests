@@ -143,3 +143,20 @@ test "a writer who's told to add a theme hears that it's in the wrong list" {
     "- Your fandom “Fluff” is listed as a theme, and not as a fandom.",
   ]
 }
+
+test "whichever list a name is in, nobody hears that it's missing if the hierarchy has it" {
+  name: Text = each("Harbor Lights", "Jo", "Samira", "Fluff")
+  story = story_with(["Sam & Mira"])
+  result = review(
+    each(
+      Story { ..story, fandoms: ["HL", name] },
+      Story { ..story, tags: ["Sam & Mira", name] },
+      Story { ..story, tags: ["Sam & Mira", "Ben/{name}"] },
+    )
+  )
+
+  disliked = exchange_of([Recipient { ..juniper(), unwanted: [name] }]).check(story)
+  for question in result.questions_for_moderator + disliked.questions_for_moderator {
+    expect not question.contains("isn't in the tag hierarchy")
+  }
+}

@@ -438,3 +438,12 @@ test "accept and revise stand, whoever a shared name turns out to mean" (world: 
     expect world.review(Gift { ..gift, story, requests }).verdict == before
   }
 }
+
+test "a writer who's told what's missing hears of any tag that wasn't understood" (world: World) {
+  for gift in world.gifts() {
+    for place in [Place.shows(0), Place.tags(0)] {
+      note = world.review(gift.with_unknown(place)).note_for_writer
+      if note.contains("still needs") { expect note.contains("“Mystery”") }
+    }
+  }
+}
