@@ -46,7 +46,7 @@
   request for one. An unwanted theme isn't a certain fault if the story might fill a request that
   has an unclear tag.
 - A fault that's certain means "revise", even if there are questions too. The moderator still sees
-  those.
+  those. A writer who's told what a request still needs also hears of the story's unclear tags.
 - If a story fills several requests, it's accepted for the first. A request with no fandoms and no
   tags is filled by any story.
 - A story goes to the moderator if its recipient is unknown or is its own writer. So does an

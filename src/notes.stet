@@ -11,9 +11,11 @@ pub fn for_writer(hierarchy: Hierarchy, gift: Gift, findings: Findings) -> Text 
     for sentence in describe_fault(hierarchy, gift, fault) { lines.push("- {sentence}") }
   }
 
-  // The other questions are about the recipient's sign-up, which the writer can't change.
-  for question in findings.questions {
-    if question is :story_tag(doubt) { lines.push("- Your {describe_doubt(hierarchy, doubt)}.") }
+  // An unclear tag may be why something seems to be missing. The other questions are about the
+  // recipient's sign-up, which the writer can't change.
+  if findings.faults.any(fault => fault is :unfilled(_))
+      or findings.questions.any(question => question is :story_tag(_)) {
+    for doubt in gift.tags.doubts { lines.push("- Your {describe_doubt(hierarchy, doubt)}.") }
   }
 
   lines.join("\n")
@@ -113,10 +115,24 @@ fn describe_question(hierarchy: Hierarchy, question: Question) -> Text {
 
 fn describe_doubt(hierarchy: Hierarchy, doubt: Doubt) -> Text {
   subject = "{doubt.expected.name} {quote(doubt.typed)}"
-  if doubt.candidates.is_empty() { return "{subject} isn't in the tag hierarchy" }
+  if doubt.candidates.is_empty() { return "{subject} {describe_unknown(hierarchy, doubt)}" }
   text = "{subject} could mean {list(hierarchy, doubt.candidates, "or")}"
   bond = doubt.or_bond else return text
   "{text} as it's listed, or a {bond.name} between the characters that it names"
+}
+
+// The hierarchy may have the name as something else, such as a theme that was typed as a fandom.
+fn describe_unknown(hierarchy: Hierarchy, doubt: Doubt) -> Text {
+  listed = hierarchy.tags_named(doubt.typed) + hierarchy.fandoms_named(doubt.typed)
+  meaning = listed.first() else return "isn't in the tag hierarchy"
+  "is listed as a {kind_of(meaning)}, and not as a {doubt.expected.name}"
+}
+
+table kind_of(meaning: Meaning) -> Str {
+  :fandom(_)       => "fandom"
+  :character(_)    => "character"
+  :relationship(_) => "relationship"
+  :theme(_)        => "theme"
 }
 
 // Lists meanings as in “A”, “B” and “C”.
