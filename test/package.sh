@@ -1,0 +1,32 @@
+#!/bin/sh
+# Adds the library to a new project, and calls it there as the README says to.
+set -eu
+library=$(cd "$(dirname "$0")/.." && pwd)
+
+stet new caller tool empty
+cd caller
+stet add "$library" fans/exchange
+
+cat > src/main.stet <<'END'
+import fans/exchange { Definitions, Exchange, Recipient, Request, Setup, Story, ThemeEntry }
+
+fn main() {
+  themes: List<ThemeEntry> = [
+    ThemeEntry { name: "Character Death" },
+    ThemeEntry { name: "Drowning", broader: ["Character Death"] },
+  ]
+
+  requests: List<Request> = [Request { fandoms: [] }]
+  checker = Exchange(Setup {
+    min_words: 1000,
+    hierarchy: Definitions { themes },
+    recipients: [Recipient { name: "Juniper", requests, unwanted: ["Character Death"] }],
+  })
+
+  story = Story { writer: "Quill", recipient: "Juniper", words: 2400, fandoms: [], tags: [] }
+  drowning = Story { ..story, tags: ["Drowning"] }
+  Console.print("{checker.check(story).verdict} {checker.check(drowning).verdict}")
+}
+END
+
+test "$(stet run src/main.stet)" = "accept revise"
