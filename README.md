@@ -54,13 +54,14 @@ request's fandoms and tags.
 
 ## The library
 
-src/exchange.stet is the entry point, and uses no files. Its `Setup` and `Story` have the fields
-above, so they can be built in code or read from JSON.
+exchange.stet is the entry point, and uses no files. Add it to your own project with
+`stet add THIS_FOLDER fans/exchange`, with any scope in place of `fans`. Its `Setup` and `Story`
+have the fields above, so they can be built in code or read from JSON.
 
 ```stet
 import io
 import json
-import ./exchange { Exchange, Setup, Story }
+import fans/exchange { Exchange, Setup, Story }
 
 fn main() {
   checker = Exchange(json.decode_strict<Setup>(io.read("example/setup.json")))

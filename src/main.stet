@@ -5,7 +5,7 @@ import cli
 import io
 import json { Json }
 import system
-import ./exchange { Exchange, Setup, Story }
+import ../exchange { Exchange, Setup, Story }
 import ./report
 
 // Checks gift stories against their recipients' requests and unwanted themes.

@@ -1,6 +1,6 @@
 // Compares the whole library, from typed tags to the verdict, with a plain model of the spec. The
 // world is tiny, so that generated requests and stories often overlap.
-import ./exchange { Exchange, Recipient, Request, Review, Setup, Story }
+import ../exchange { Exchange, Recipient, Request, Review, Setup, Story }
 import ./hierarchy { CharacterEntry, Definitions, FandomEntry, RelationshipEntry, ThemeEntry }
 import ./judge { Verdict }
 

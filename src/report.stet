@@ -1,8 +1,7 @@
 // The command's output. It pairs writers with recipients, so it's for the moderator alone.
 import json { Json }
 import printf
-import ./exchange { Review, Story }
-import ./judge { Verdict }
+import ../exchange { Review, Story, Verdict }
 import ./names
 
 pub data Entry { writer: Text, recipient: Text, review: Review }

@@ -1,9 +1,8 @@
 // Rules 1 and 2, from the setup and the story as they were typed to the verdict.
 part of exchange
 
-import ../hierarchy { ThemeEntry }
-import ../meaning { Meaning }
-import ../notation { tag_key }
+import ../src/meaning { Meaning }
+import ../src/notation { tag_key }
 
 spec fn is_for(story: Story, recipient: Recipient) -> Bool {
   names.key(recipient.name) returns _ and names.key(story.recipient) == names.key(recipient.name)
@@ -94,7 +93,7 @@ proof fn accepted_by_the_sign_up(
 
 proof fn a_dislike_is_read(
   known: Hierarchy,
-  definitions: hierarchy.Definitions,
+  definitions: Definitions,
   dislikes: [Text],
   dislike: Text,
   theme: ThemeEntry,
@@ -114,7 +113,7 @@ proof fn a_dislike_is_read(
 
 proof fn a_tag_is_read(
   known: Hierarchy,
-  definitions: hierarchy.Definitions,
+  definitions: Definitions,
   story: Story,
   tag: Text,
   theme: ThemeEntry,
@@ -132,7 +131,7 @@ proof fn a_tag_is_read(
 
 proof fn a_chain_is_followed(
   known: Hierarchy,
-  definitions: hierarchy.Definitions,
+  definitions: Definitions,
   meanings: [Meaning],
   chain: [ThemeEntry],
 ) {

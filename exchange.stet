@@ -1,16 +1,31 @@
 // The library's entry point. Build an Exchange once from the moderator's setup, and then check each
 // story that's submitted. Nothing here reads or writes a file.
+
+pub module
+
 part proofs/exchange
 
 import json { Json }
-import ./announcement
-import ./hierarchy { Hierarchy }
-import ./judge { Gift, Verdict, Wishes }
-import ./names { Name }
-import ./notes { quote }
-import ./tags
+import ./src/announcement
+import ./src/hierarchy { Hierarchy }
+import ./src/judge { Gift, Wishes }
+import ./src/meaning
+import ./src/names
+import ./src/notes { quote }
+import ./src/tags
 
-pub data Setup { min_words: Size, hierarchy: hierarchy.Definitions, recipients: List<Recipient> }
+// The types that a caller needs from the private modules.
+pub type Definitions = hierarchy.Definitions
+pub type FandomEntry = hierarchy.FandomEntry
+pub type CharacterEntry = hierarchy.CharacterEntry
+pub type RelationshipEntry = hierarchy.RelationshipEntry
+pub type ThemeEntry = hierarchy.ThemeEntry
+pub type HierarchyError = hierarchy.Error
+pub type Bond = meaning.Bond
+pub type Name = names.Name
+pub type Verdict = judge.Verdict
+
+pub data Setup { min_words: Size, hierarchy: Definitions, recipients: List<Recipient> }
 
 // `unwanted` has no default, so that a list that got lost isn't taken for an empty one.
 pub data Recipient { name: Name, requests: List<Request>, unwanted: List<Text> }
@@ -34,7 +49,7 @@ pub Story is Json
 pub Review is Json
 
 // A mistake in the setup, which the moderator has to mend before any story can be checked.
-pub type Error = in_hierarchy(hierarchy.Error) | repeated_recipient(Text)
+pub type Error = in_hierarchy(HierarchyError) | repeated_recipient(Text)
 
 pub fn Error.message(self) -> Text {
   match self {
@@ -46,7 +61,7 @@ pub fn Error.message(self) -> Text {
 // `wishes` is keyed by the `names.key` of each recipient's name.
 pub type Exchange { min_words: Size, hierarchy: Hierarchy, wishes: Map<Text, Wishes> }
 
-pub fn Exchange.new(setup: Setup) -> Exchange {
+pub fn Exchange.new(setup: Setup) -> Exchange fails Error {
   claim if succeeds { result.min_words == setup.min_words }
   claim if succeeds { result.hierarchy.has_themes_of(setup.hierarchy) }
 

@@ -1,9 +1,9 @@
-import ./sample { sample_json }
+import ./src/sample { sample_json }
 
 fn exchange_of(recipients: List<Recipient>) -> Exchange {
   Exchange(Setup {
     min_words: 1000,
-    hierarchy: json.decode_strict<hierarchy.Definitions>(sample_json),
+    hierarchy: json.decode_strict<Definitions>(sample_json),
     recipients,
   })
 }
@@ -114,7 +114,7 @@ test "the message never has the writer's name, whatever it is" (writer: Name) {
 
 // "Jekyll/Hyde" is one character in League, and two in Glass. "Cloak & Dagger" is also a theme.
 fn review_in_glass(requested: List<Text>, unwanted: List<Text>, tag: Text) -> Review {
-  known = json.decode_strict<hierarchy.Definitions>(sample.lookalikes_json)
+  known = json.decode_strict<Definitions>(sample.lookalikes_json)
   requests: List<Request> = [Request { fandoms: ["Glass"], tags: requested }]
   recipients: List<Recipient> = [Recipient { name: "Juniper", requests, unwanted }]
   exchange = Exchange(Setup { min_words: 1000, hierarchy: known, recipients })
