@@ -8,10 +8,24 @@
   in that list sends the recipient's gift to the moderator.
 - **What if a request asks for something that its own recipient doesn't want?** No story could
   satisfy both, so one that fills that request goes to the moderator, and is never accepted.
-- **May a nickname settle a shared name?** Here it never does, since the writer may have meant the
-  other character. With two Holts in a fandom, "Sam/Holt" goes to the moderator even if it's listed.
+- **May a nickname settle a shared name?** Here it doesn't if the other character is in the story's
+  fandoms, since the writer may have meant them. With two Holts in a fandom, "Sam/Holt" goes to the
+  moderator even if it's listed.
+- **Should a shared name go to the moderator if each of its meanings gives the same verdict?** Here
+  it's treated like an unknown tag. So a story tagged "Holt" waits whenever its recipient has a
+  dislike, though neither Holt is a theme. Trying each meaning would leave fewer questions.
+- **Does a tag in the wrong list fill a request?** Here a theme among a story's fandoms doesn't, and
+  nor does a fandom among its tags. The writer is told to revise, and which tag is misplaced. It
+  could go to the moderator instead.
+- **Can a name with a / or an & in it be part of a relationship?** Here every sign of the
+  relationship's kind splits it, so "Jekyll/Hyde/Mina" is three people if all three names are known,
+  and is otherwise unclear. A character called "Jekyll/Hyde" needs a synonym for that. The moderator
+  could be asked instead, but then also about "Tom & Jerry & Spike" wherever that duo is listed.
 - **What does a recipient's message say?** The spec only says what it leaves out. It holds nothing
   that the writer typed, and is only made for an accepted gift.
+- **May the message's wording depend on who the writer is?** It has to for the name to be left out,
+  but someone who gets "You have a gift!" can work out that their writer's name is part of the usual
+  message, such as "Star" in "Starfall". Giving everyone the short wording would hide most of that.
 
 ## Rules that must always hold
 1. I'm never given a story that's tagged with a theme I don't want, or with any theme beneath it.
@@ -25,8 +39,8 @@
 7. A story that's long enough, fills a request and has nothing unwanted or unclear is accepted.
 
 ## Other rules
-- Tags and members' names are compared without regard to case, spacing, invisible characters or the
-  shape of an apostrophe. Accents count.
+- Tags and members' names are compared without regard to case, extra spaces, invisible characters or
+  whether an apostrophe is curly. Accents count, and so do a missing space and full-width forms.
 - Blank tags are ignored. A blank name in the hierarchy, or for a writer or a listed recipient, is
   refused.
 - A theme or a character may have a / or an & in its name, such as "Hurt/Comfort", and the order of

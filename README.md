@@ -6,8 +6,8 @@ and a private note for its writer:
 - **accept** if it's long enough, fills one whole request and has nothing unwanted. Only then is
   there a message for the recipient, which never names the writer.
 - **revise** if it's too short, has an unwanted theme, or can't fill any request.
-- **ask the moderator** if the answer depends on an unknown or ambiguous tag, or on a problem in the
-  sign-up.
+- **ask the moderator** if the answer might depend on an unknown or ambiguous tag, or on a problem
+  in the sign-up.
 
 It sees tags and word counts, and not the stories themselves.
 
@@ -21,7 +21,7 @@ The first run prints [example/report.txt](example/report.txt). A report pairs wr
 recipients, so keep it to yourself, and pass on each note or message separately.
 
 It exits with 0 whatever the verdicts, 1 for a mistake in a file, 2 for a wrong argument or a file
-that can't be read, and 3 if output was lost.
+that can't be read, 3 if output was lost, and 141 if a pipe's reader went away.
 
 ## The files
 
@@ -132,6 +132,8 @@ the check, and tested that a wording without the name is always found.
 - Which setups are refused, such as one whose nickname names other people.
 - That a clear tag is read without a question, and which character or relationship a shared name
   means.
+- That a story tagged with a romance is refused for someone who doesn't want "Romance". Each step is
+  proved for characters from the story's own fandoms, but not the steps together.
 - The notes, the questions' wording, reading the files and printing the report.
 
 src/model.tests compares the verdicts with a plain model on generated exchanges. They have
