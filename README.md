@@ -93,8 +93,9 @@ From the setup and the story as they were typed:
   it can mean, or marked as unclear. Nothing is read that wasn't typed.
 - A tag that joins characters' names is never read as a relationship of another bond or size, with
   someone whom it doesn't name or without someone whom it does, whatever nicknames are listed.
-- If those characters are all in the story's or the request's own fandoms, the tag is read as that
-  relationship or marked as unclear. No theme or character with the same spelling hides it.
+- If those characters are all in the story's or the request's own fandoms, the tag is read as a
+  relationship between characters of those names, or marked as unclear. No theme or character with
+  the same spelling hides it.
 - There's a message for the recipient exactly when the story is accepted.
 
 Given the tags as they were read, a story for someone else in the exchange is:
