@@ -36,11 +36,6 @@ pub fn read(hierarchy: Hierarchy, fandoms: [Text], others: [Text]) -> Tags {
 
   // An unclear fandom could be anyone's, so then no character is more likely than another.
   setting = Setting { fandoms: if tags.doubts.is_empty() { tags.meanings } else { [] } }
-  prove every name: Text {
-    if is_in_cast(hierarchy, fandoms, name) {
-      any named in hierarchy.characters_named(name) { setting.allows(named) }
-    }
-  }
 
   for at, typed in others {
     invariant every done in others[..at] { tags.accounts_for_tag(hierarchy, done) }

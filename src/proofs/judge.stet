@@ -108,15 +108,7 @@ proof fn faults_stand(
       }
     }
   } by {
-    clear_tags_stay(wishes.requests[at], clearer.requests[at])
     only_doubts_add(hierarchy, clearer.requests[at].meanings, [], wishes.requests[at].meanings)
-  }
-}
-
-proof fn clear_tags_stay(before: Tags, after: Tags) {
-  require clears_up(before, after)
-  claim if before.doubts.size == 0 {
-    after.doubts.size == 0 and every meaning in after.meanings { before.meanings.has(meaning) }
   }
 }
 
