@@ -1,42 +1,24 @@
 # Notes
 
 ## Open questions about the spec
-- **Is a story that's tagged more broadly than a dislike acceptable?** The spec only excludes the
-  themes beneath an unwanted one. So a story tagged "Violence" passes for someone who only dislikes
-  "Torture".
-- **May a dislike be a character or a pairing?** The spec speaks of unwanted themes. Anything else
-  in that list sends the recipient's gift to the moderator.
-- **What if a request asks for something that its own recipient doesn't want?** No story could
-  satisfy both, so one that fills that request goes to the moderator, and is never accepted.
-- **May a nickname settle a shared name?** Here it doesn't if the other character is in the story's
-  fandoms, since the writer may have meant them. With two Holts in a fandom, "Sam/Holt" goes to the
-  moderator even if it's listed.
-- **Should a shared name go to the moderator if each of its meanings gives the same verdict?** Here
-  it's treated like an unknown tag. So a story tagged "Holt" waits whenever its recipient has a
-  dislike, though neither Holt is a theme. Trying each meaning would leave fewer questions.
-- **Does a tag in the wrong list fill a request?** Here a theme among a story's fandoms doesn't, and
-  nor does a fandom among its tags. The writer is told to revise, and which tag is misplaced. It
-  could go to the moderator instead.
-- **Can a name with a / or an & in it be part of a relationship?** Here every sign of the
-  relationship's kind splits it, so "Jekyll/Hyde/Mina" is three people if all three names are known,
-  and is otherwise unclear. A character called "Jekyll/Hyde" needs a synonym for that. The moderator
-  could be asked instead, but then also about "Tom & Jerry & Spike" wherever that duo is listed.
-- **What does a recipient's message say?** The spec only says what it leaves out. It holds nothing
-  that the writer typed, and is only made for an accepted gift.
-- **May the message's wording depend on who the writer is?** It has to for the name to be left out,
-  but someone who gets "You have a gift!" can work out that their writer's name is part of the usual
-  message, such as "Star" in "Starfall". Giving everyone the short wording would hide most of that.
+- **Does an unwanted "Sam/Sam" exclude "Jo/Mira/Sam"?** The trio is larger, and has the only person
+  whom the dislike names. Here someone who's named twice has to be there twice, so it doesn't.
 
 ## Rules that must always hold
-1. I'm never given a story that's tagged with a theme I don't want, or with any theme beneath it.
+1. I'm never given a story with a tag that my own list excludes, or that the list of the request
+   it's accepted for excludes. A theme excludes itself and every theme beneath it. A character
+   excludes any tag that has them, alone or in a relationship. A relationship excludes itself, and
+   any larger one of the same bond that has all its people.
 2. An accepted story fills one of my requests completely. Pieces of several never add up to one.
-3. A friendship never stands in for a romance, or the reverse, and nor does a relationship with
-   someone added, left out or replaced.
+3. A friendship never stands in for a requested romance, or the reverse, and nor does a relationship
+   with someone added, left out or replaced.
 4. The order of the characters in a relationship changes nothing.
 5. A message for me never contains my writer's name.
 6. The checker never guesses. If an unknown tag or a shared name could change the verdict, the
-   moderator is asked.
+   moderator is asked. So an accept or a revise still stands whatever the unclear tags, in any list,
+   turn out to mean.
 7. A story that's long enough, fills a request and has nothing unwanted or unclear is accepted.
+8. What I rule out for one request never stops a story from being accepted for another.
 
 ## Other rules
 - Tags and members' names are compared without regard to case, extra spaces, invisible characters or
@@ -52,22 +34,52 @@
 - A / or & between a ( and its ) is part of a name. A tag that mixes the two signs is split at the
   /. One that joins a name with a stray ( to a name with a stray ) is unclear in every order, so
   one of them needs a synonym.
-- A character may appear twice in a relationship, so "Sam/Sam/Jo" isn't "Sam/Jo".
+- Every sign of a relationship's kind splits it, so "Jekyll/Hyde/Mina" is three people if all three
+  names are known, and is otherwise unclear. A character called "Jekyll/Hyde" needs a synonym to be
+  in a relationship.
+- A character may appear twice in a relationship, so "Sam/Sam/Jo" isn't "Sam/Jo". An unwanted
+  "Sam/Sam" only excludes a romance that has Sam at least twice.
+- A nickname doesn't settle a shared name if the other character is in the story's fandoms. With two
+  Holts in a fandom, "Sam/Holt" is unclear even if it's listed.
+- An unsettled shared name is treated like an unknown tag, even if each of its meanings would give
+  the same verdict.
+- A tag in the wrong list fills no request, whether it's a theme among a story's fandoms or a fandom
+  among its tags. If the story is sent back for lack of it, the writer hears which tag is misplaced.
 - A character from another fandom may be tagged, if the name is clear. If any of a story's fandoms
   is unclear, none of them settles a shared name.
 - An unclear fandom might be any fandom, and any other unclear tag might be any character,
-  relationship or theme. Either kind might be an unwanted theme, but an unclear fandom can't fill a
-  request for one. An unwanted theme isn't a certain fault if the story might fill a request that
-  has an unclear tag.
+  relationship or theme. Either kind might be unwanted, but an unclear fandom can't fill a request
+  for anything but a fandom.
+- A story that's tagged more broadly than a dislike passes, as "Violence" does for someone who only
+  dislikes "Torture".
+- A dislike is read as a request's tag is, so a name that could be a theme or a character may be
+  unclear. In a request's list, that request's fandoms settle shared names. In the recipient's list,
+  the fandoms of all their requests do, unless one request has no fandom or an unclear one.
+- An unclear entry in the recipient's list holds up every story. One in a request's list only keeps
+  a story from being accepted for that request.
+- A request calls for a dislike if the dislike would exclude one of its tags. What the recipient's
+  list excludes isn't a certain fault if the story might fill a request that calls for it, or that
+  has an unclear fandom or tag. Such a story goes to the moderator, and is never accepted.
+- An entry in a request's list bars that request if it excludes something on the story, unless the
+  request calls for it or has an unclear fandom or tag. A barred request counts as one that the story
+  can't fill, so it excuses nothing on the recipient's list.
+- If a story can't fill any request, its writer hears what each one still needs, then each entry that
+  bars it in the list's order, and at the end the story's unclear tags.
 - A fault that's certain means "revise", even if there are questions too. The moderator still sees
-  those. A writer who's told what a request still needs also hears of the story's unclear tags.
-- If a story fills several requests, it's accepted for the first. A request with no fandoms and no
-  tags is filled by any story.
+  those.
+- The moderator gets the questions about the list of each request that a story might fill, unless it
+  fills one, certainly passes that one's list and raises no other question. They follow those about
+  the recipient's list, and a question that several lists raise is asked once.
+- A story is accepted for the first request that it fills and whose list it certainly passes: the
+  list excludes nothing on the story, no entry is unclear, and, if the list has any entry, no fandom
+  or tag on the story is unclear. A request with no fandoms and no tags is filled by any story.
 - A story goes to the moderator if its recipient is unknown or is its own writer. So does an
   otherwise sound one whose recipient has no requests.
 - Each story is checked alone. Nothing looks for a member who has no gift, or has two.
-- A recipient's message gives the story's length and the request's fandoms. If the writer's name
-  happens to be in that, even within a word, it's "You have a gift!", or failing that "🎁".
+- A recipient's message is only made for an accepted gift. It gives the story's length and the
+  request's fandoms, and holds no dislike and nothing that the writer typed. If the writer's name
+  happens to be in that, even within a word, it's "You have a gift!", or failing that "🎁". The
+  wording may depend on the writer in this way, though that can hint at who they are.
 - A setup is refused if a recipient is listed twice, a theme is beneath itself, a broader theme or a
   listed relationship is unclear, or a nickname reads as a relationship of another bond or size, or
   between other people. A nickname reads as a relationship if all of its parts are characters'
