@@ -75,10 +75,9 @@ pub fn Exchange.new(setup: Setup) -> Exchange fails Error {
   for recipient in setup.recipients {
     key = names.key(recipient.name)
     if wishes.has(key) { fail Error.repeated_recipient(recipient.name) }
-    wishes[key] = Wishes {
-      requests: recipient.requests.map(request => tags.read(known, request.fandoms, request.tags)),
-      unwanted: tags.read_themes(known, recipient.unwanted),
-    }
+    requests = recipient.requests.map(request => tags.read(known, request.fandoms, request.tags))
+    unwanted = tags.read_unwanted(known, requests, recipient.unwanted)
+    wishes[key] = Wishes { requests, unwanted }
   }
 
   Exchange { min_words: setup.min_words, hierarchy: known, wishes }
@@ -123,8 +122,8 @@ pub fn Exchange.check(self, story: Story) -> Review {
 }
 
 fn Exchange.announce(self, request: tags.Tags, story: Story) -> Text {
-  fandoms = request.meanings.filter(meaning => meaning is :fandom(_))
-  announcement.write(fandoms.map(fandom => @hierarchy.label(fandom)), story.words, story.writer)
+  fandoms = request.fandoms().map(fandom => @hierarchy.label(fandom))
+  announcement.write(fandoms, story.words, story.writer)
 }
 
 fn misaddressed(problem: Str) -> Review {
@@ -142,8 +141,8 @@ spec fn are_wishes_of(
 ) -> Bool {
   wishes.size == recipients.size and every recipient in recipients {
     wishes.get(names.key(recipient.name)) is some(wished)
-      and tags.read_themes(known, recipient.unwanted) returns _
-      and wished.unwanted == tags.read_themes(known, recipient.unwanted)
+      and tags.read_unwanted(known, wished.requests, recipient.unwanted) returns _
+      and wished.unwanted == tags.read_unwanted(known, wished.requests, recipient.unwanted)
       and wished.requests.size == recipient.requests.size
       and every at, request in recipient.requests {
         tags.read(known, request.fandoms, request.tags) returns _

@@ -15,7 +15,7 @@ fn juniper() -> Recipient {
       Request { fandoms: ["Starfall"], tags: ["Sam", "Fluff"] },
       Request { fandoms: ["HL"], tags: ["Sam & Mira"] },
     ],
-    unwanted: ["Death"],
+    unwanted: ["Character Death"],
   }
 }
 
@@ -60,14 +60,21 @@ test "the writer and the moderator both hear of the story's unclear tags" {
 
 test "only the moderator hears of problems in a sign-up" {
   requests: List<Request> = [Request { fandoms: ["Harbour"], tags: ["Drowning"] }]
-  exchange = exchange_of([Recipient { name: "Juniper", requests, unwanted: ["Death", "Spiders"] }])
+  unwanted: List<Text> = ["Character Death", "Spiders"]
+  exchange = exchange_of([Recipient { name: "Juniper", requests, unwanted }])
   result = exchange.check(story_with(["Drowning"]))
   expect result.note_for_writer == notes.please_wait
   expect result.questions_for_moderator == [
     "The story has “Character Death”, which is unwanted, but its request calls for it.",
-    "The unwanted theme “Spiders” isn't in the tag hierarchy.",
+    "The unwanted tag “Spiders” isn't in the tag hierarchy.",
     "In request 1, the fandom “Harbour” isn't in the tag hierarchy.",
   ]
+}
+
+test "a dislike that could be a theme or a character in a requested fandom is unclear" {
+  exchange = exchange_of([Recipient { ..juniper(), unwanted: ["Death"] }])
+  expect exchange.check(story_with(["Sam & Mira"])).questions_for_moderator
+    == ["The unwanted tag “Death” could mean “Death (Starfall)” or “Character Death”."]
 }
 
 test "the moderator hears which unclear tag may call for an unwanted theme" {

@@ -45,7 +45,11 @@ pub proof fn an_unwanted_theme_is_never_given(
       and review.verdict is :accept {
     known = checker.hierarchy
     accepted_by_the_sign_up(checker, setup.recipients, recipient, story)
-    a_dislike_is_read(known, setup.hierarchy, recipient.unwanted, dislike, chain[chain.size - 1])
+    if checker.wishes.get(names.key(story.recipient)) is some(wishes) {
+      top = chain[chain.size - 1]
+      a_dislike_is_read(known, setup.hierarchy, wishes.requests, recipient.unwanted, dislike, top)
+    }
+
     a_tag_is_read(known, setup.hierarchy, story, tag, chain[0])
     a_chain_is_followed(
       known,
@@ -71,9 +75,9 @@ proof fn accepted_by_the_sign_up(
   spec tagged = tags.read(known, story.fandoms, story.tags)
   spec present = known.implied_by(tagged.meanings)
   claim checker.can_examine(story)
-  claim tags.read_themes(known, recipient.unwanted) returns _
   claim story.words >= checker.min_words
-  claim judge.is_free_of(present, tagged.doubts, tags.read_themes(known, recipient.unwanted))
+  claim checker.wishes.get(names.key(story.recipient)) is some(wished)
+    and judge.is_free_of(present, tagged.doubts, wished.unwanted)
   claim any request in recipient.requests {
     tags.read(known, request.fandoms, request.tags) returns _
       and judge.has_all_of(present, tags.read(known, request.fandoms, request.tags))
@@ -94,21 +98,20 @@ proof fn accepted_by_the_sign_up(
 proof fn a_dislike_is_read(
   known: Hierarchy,
   definitions: Definitions,
+  requests: [tags.Tags],
   dislikes: [Text],
   dislike: Text,
   theme: ThemeEntry,
 ) {
   require known.has_themes_of(definitions), definitions.themes.has(theme)
   require dislikes.has(dislike), is_spelling_of(dislike, theme)
-  require tags.read_themes(known, dislikes) returns _
-  claim tags.read_themes(known, dislikes).doubts.size > 0
-    or tags.read_themes(known, dislikes).meanings.has(:theme(theme.name))
+  require tags.read_unwanted(known, requests, dislikes) returns _
+  claim tags.read_unwanted(known, requests, dislikes).doubts.size > 0
+    or tags.read_unwanted(known, requests, dislikes).meanings.has(:theme(theme.name))
 
   prove known.tags_named(dislike) returns _
   prove known.tags_named(dislike).has(:theme(theme.name))
-  prove known.themes_named(dislike) returns _
-  prove known.themes_named(dislike).has(:theme(theme.name))
-  prove tags.read_themes(known, dislikes).accounts_for(dislike, known.themes_named(dislike))
+  prove tags.read_unwanted(known, requests, dislikes).accounts_for_tag(known, dislike)
 }
 
 proof fn a_tag_is_read(

@@ -107,10 +107,6 @@ pub fn Hierarchy.fandoms_named(self, typed: Str) -> [Meaning] { @fandoms.find(ty
 // Returns everything but the fandoms that has this spelling.
 pub fn Hierarchy.tags_named(self, typed: Str) -> [Meaning] { @tags.find(typed) }
 
-pub fn Hierarchy.themes_named(self, typed: Str) -> List<Meaning> {
-  @tags_named(typed).filter(meaning => meaning is :theme(_))
-}
-
 pub fn Hierarchy.characters_named(self, typed: Str) -> [Meaning] { @characters.find(typed) }
 
 pub fn Hierarchy.is_character(self, typed: Str) -> Bool { not @characters_named(typed).is_empty() }

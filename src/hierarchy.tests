@@ -4,13 +4,13 @@ fn with_themes(themes: Str) -> Hierarchy { hierarchy_from(`{"themes": [` + theme
 
 test "a theme is found by its name or a synonym, however it's typed" {
   typed = each("Lost Overboard", "man  OVERBOARD ")
-  expect sample_hierarchy().themes_named(typed) == [:theme("Lost Overboard")]
+  expect sample_hierarchy().tags_named(typed) == [:theme("Lost Overboard")]
 }
 
 test "a shared synonym finds both themes, and an unknown name finds none" {
   hierarchy = sample_hierarchy()
-  expect hierarchy.themes_named("CD") == [:theme("Character Death"), :theme("Canon Divergence")]
-  expect hierarchy.themes_named("Spiders") == []
+  expect hierarchy.tags_named("CD") == [:theme("Character Death"), :theme("Canon Divergence")]
+  expect hierarchy.tags_named("Spiders") == []
 }
 
 test "a theme implies every theme above it, and none beneath it" {

@@ -14,7 +14,7 @@ pub data Findings { filled: Size?, faults: List<Fault>, questions: List<Question
 // What the writer has to change, whatever the unclear tags turn out to mean.
 pub type Fault =
   | too_short(words: Size, min_words: Size)
-  | unwanted(theme: Meaning)
+  | unwanted(dislike: Meaning)
   | unfilled(missing_from_each: List<List<Meaning>>)
 
 // What only the moderator can settle.
@@ -22,8 +22,8 @@ pub type Question =
   | story_tag(Doubt)
   | request_tag(request: Size, Doubt)
   | unwanted_tag(Doubt)
-  | requested_and_unwanted(theme: Meaning)
-  | perhaps_requested(theme: Meaning)
+  | requested_and_unwanted(dislike: Meaning)
+  | perhaps_requested(dislike: Meaning)
   | no_requests
 
 pub type Verdict = accept | revise | ask_moderator
@@ -50,7 +50,7 @@ pub fn examine(hierarchy: Hierarchy, min_words: Size, wishes: Wishes, gift: Gift
   claim (result.verdict() is :revise)
     == (gift.words < min_words
       or misses_every_request(present, gift.tags.doubts, wishes.requests)
-      or has_unasked_theme(hierarchy, present, gift.tags.doubts, wishes))
+      or has_unasked_dislike(hierarchy, present, gift.tags.doubts, wishes))
   claim if result.verdict() is :ask_moderator { result.questions.size > 0 }
   claim if result.accepted_for() is some(at) {
     at < wishes.requests.size and has_all_of(present, wishes.requests[at])
@@ -86,29 +86,33 @@ fn Findings.check_unwanted(edit self, hierarchy: Hierarchy, wishes: Wishes, cont
   claim @is_clean()
     == ((old self).is_clean()
       and wishes.unwanted.doubts.is_empty()
-      and every theme in wishes.unwanted.meanings { not contents.certain.has(theme) })
+      and every dislike in wishes.unwanted.meanings { not is_hit(dislike, contents.certain) })
   claim (@faults.size > 0)
     == (old @faults.size > 0
-      or has_unasked_theme(hierarchy, contents.certain, contents.doubts, wishes))
+      or has_unasked_dislike(hierarchy, contents.certain, contents.doubts, wishes))
 
-  for theme in wishes.unwanted.meanings {
-    if not contents.certain.has(theme) { continue }
+  for dislike in wishes.unwanted.meanings {
+    if not dislike.excludes_any(contents.certain) { continue }
 
-    // The writer can't be blamed for a theme that their request calls for, or may turn out to.
+    // The writer can't be blamed for something that their request calls for, or may turn out to.
     was_requested = wishes.requests.any(request => {
-      contents.might_fill(request) and hierarchy.implied_by(request.meanings).has(theme)
+      contents.might_fill(request) and calls_for(hierarchy, request, dislike)
     })
 
     if was_requested {
-      @questions.push(:requested_and_unwanted(theme))
+      @questions.push(:requested_and_unwanted(dislike))
     } else if wishes.requests.any(request => contents.might_fill_unclear(request)) {
-      @questions.push(:perhaps_requested(theme))
+      @questions.push(:perhaps_requested(dislike))
     } else {
-      @faults.push(:unwanted(theme))
+      @faults.push(:unwanted(dislike))
     }
   }
 
   @questions.append(wishes.unwanted.doubts.map(doubt => Question.unwanted_tag(doubt)))
+}
+
+fn calls_for(hierarchy: Hierarchy, request: Tags, dislike: Meaning) -> Bool {
+  dislike.excludes_any(hierarchy.implied_by(request.meanings))
 }
 
 fn Findings.explain_unfilled(edit self, requests: [Tags], contents: Contents) {
@@ -163,9 +167,14 @@ pub spec fn has_all_of(present: Set<Meaning>, request: Tags) -> Bool {
   request.doubts.size == 0 and every wanted in request.meanings { present.has(wanted) }
 }
 
+pub spec fn is_hit(dislike: Meaning, present: Set<Meaning>) -> Bool {
+  any meaning: Meaning { present.has(meaning) and dislike.covers(meaning) }
+}
+
 pub spec fn is_free_of(present: Set<Meaning>, story_doubts: [Doubt], unwanted: Tags) -> Bool {
-  unwanted.doubts.size == 0
-    and every theme in unwanted.meanings { not present.has(theme) and story_doubts.size == 0 }
+  unwanted.doubts.size == 0 and every dislike in unwanted.meanings {
+    not is_hit(dislike, present) and story_doubts.size == 0
+  }
 }
 
 spec fn could_turn_into(doubts: [Doubt], meaning: Meaning) -> Bool {
@@ -185,17 +194,17 @@ spec fn misses_every_request(
     and every request in requests { not is_in_reach(present, story_doubts, request) }
 }
 
-// Whether the story has an unwanted theme that no request within its reach could be asking for.
-spec fn has_unasked_theme(
+// Whether the story has something unwanted that no request within its reach could be asking for.
+spec fn has_unasked_dislike(
   hierarchy: Hierarchy,
   present: Set<Meaning>,
   story_doubts: [Doubt],
   wishes: Wishes,
 ) -> Bool {
-  any theme in wishes.unwanted.meanings {
-    present.has(theme) and every request in wishes.requests {
+  any dislike in wishes.unwanted.meanings {
+    is_hit(dislike, present) and every request in wishes.requests {
       if is_in_reach(present, story_doubts, request) {
-        request.doubts.size == 0 and not hierarchy.implied_by(request.meanings).has(theme)
+        request.doubts.size == 0 and not is_hit(dislike, hierarchy.implied_by(request.meanings))
       }
     }
   }

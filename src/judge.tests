@@ -11,10 +11,8 @@ data Case {
 
 fn Case.findings(self) -> Findings {
   hierarchy = sample_hierarchy()
-  wishes = Wishes {
-    requests: @requests.map(request => tags.read(hierarchy, ["HL"], request)),
-    unwanted: tags.read_themes(hierarchy, @unwanted),
-  }
+  requests = @requests.map(request => tags.read(hierarchy, ["HL"], request))
+  wishes = Wishes { requests, unwanted: tags.read_unwanted(hierarchy, requests, @unwanted) }
 
   examine(hierarchy, 1000, wishes, Gift {
     words: @words,
@@ -74,6 +72,26 @@ test "someone who doesn't want romance can have a friendship" {
   expect Case { unwanted: ["Romance"], story: ["Jo & Ben"] }.verdict() == :accept
 }
 
+test "an unwanted character is excluded alone and in any relationship" {
+  expect Case { unwanted: ["Sam"], story: [each("Sam", "Samira", "Jo & Ben & Sam")] }.verdict()
+    == :revise
+  expect Case { unwanted: ["Sam"], story: ["Jo/Ben", "Sam (Starfall)"] }.verdict() == :accept
+}
+
+test "an unwanted relationship excludes the larger ones of its bond, and nothing else" {
+  case = Case { unwanted: ["Sam/Mira"] }
+  expect Case { ..case, story: [each("Samira", "Jo/Mira/Sam", "Sam/Sam/Mira")] }.verdict()
+    == :revise
+  expect Case { ..case, story: ["Sam & Mira & Jo", "Sam", "Mira", "Sam/Jo", "Mira/Jo"] }.verdict()
+    == :accept
+  expect Case { unwanted: ["Sam/Mira/Jo"], story: ["Sam/Mira"] }.verdict() == :accept
+}
+
+test "someone who's twice in an unwanted relationship has to be there twice" {
+  expect Case { unwanted: ["Sam/Sam"], story: ["Sam/Jo", "Sam/Jo/Ben"] }.verdict() == :accept
+  expect Case { unwanted: ["Sam/Sam"], story: ["Sam/Jo/Sam"] }.verdict() == :revise
+}
+
 test "an unclear story tag is a question only if it could change the verdict" {
   story: List<Text> = [each("Spiders", "CD", "Holt/Jo")]
   expect Case { story }.verdict() == :accept
@@ -96,8 +114,8 @@ test "an unclear request is a question only if no other is filled, and the rest 
   expect Case { requests: [unclear] }.verdict() == :revise
 }
 
-test "nothing is accepted while an unwanted theme is unclear" {
-  expect Case { unwanted: [each("Spiders", "CD", "Jo/Ben")] }.verdict() == :ask_moderator
+test "nothing is accepted while a dislike is unclear" {
+  expect Case { unwanted: [each("Spiders", "CD", "Holt", "Jo/Holt")] }.verdict() == :ask_moderator
 }
 
 test "a theme that's both requested and unwanted goes to the moderator" {

@@ -8,7 +8,7 @@ import system
 import ../exchange { Exchange, Setup, Story }
 import ./report
 
-// Checks gift stories against their recipients' requests and unwanted themes.
+// Checks gift stories against their recipients' requests and dislikes.
 data Options {
   setup: cli.File,    // the tag hierarchy, the minimum length and the recipients
   stories: cli.File,  // the submitted stories

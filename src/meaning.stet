@@ -21,6 +21,34 @@ pub fn Relationship.new(bond: Bond, members: [Character]) -> Relationship {
   Relationship { bond, members: members.sorted() }
 }
 
+// Whether a dislike rules out any of what's `present`, which is all that some tags imply. A larger
+// relationship doesn't imply a smaller one, since it can't fill a request for it.
+pub fn Meaning.excludes_any(self, present: Set<Meaning>) -> Bool {
+  claim result == any meaning: Meaning { present.has(meaning) and @covers(meaning) }
+
+  :relationship(unwanted) = self else return present.has(self)
+  present.any(meaning => meaning is :relationship(tagged) and unwanted.is_within(tagged))
+}
+
+// Someone who's in this relationship twice has to be in the other twice.
+fn Relationship.is_within(self, other: Relationship) -> Bool {
+  @bond == other.bond and @members.all(member => {
+    @members.count(each => each == member) <= other.members.count(each => each == member)
+  })
+}
+
+// A dislike covers itself. A relationship also covers any of its bond that has all its people.
+pub spec fn Meaning.covers(self, other: Meaning) -> Bool {
+  match (self, other) {
+    (:relationship(small), :relationship(large)) => {
+      small.bond == large.bond and every member in small.members {
+        small.members.count(each => each == member) <= large.members.count(each => each == member)
+      }
+    }
+    else => self == other
+  }
+}
+
 // The order of the characters changes nothing, while the bond and who's in it always do.
 pub proof fn only_bond_and_members_count(
   bond: Bond,

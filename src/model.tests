@@ -27,6 +27,10 @@ type Few = List<Tag> where it.size <= 2
 type Shows = List<Show> where it.size <= 2
 type Themes = List<Theme> where it.size <= 2
 
+// A dislike that's drawn freely seldom meets the story, so most are made from one of its tags.
+type Dislike = free(Tag) | whole_tag(u8) | part_of_tag(u8)
+type Dislikes = List<Dislike> where it.size <= 2
+
 // The tags of a story or a request.
 data Sheet {
   shows: List<Show>,
@@ -45,6 +49,7 @@ data World {
   favorite: u8,  // which reading of a tag like "Sam/Mira" has it as a nickname
   requests: Requests,
   unwanted: Themes,
+  other_dislikes: Dislikes,
   own: SmallSheet,
   borrowed_shows: u8,  // The story also has each requested show that this has a bit for.
   borrowed_tags: u8,
@@ -55,7 +60,7 @@ data World {
 data Gift {
   story: Sheet,
   requests: List<Sheet>,
-  unwanted: List<Theme>,
+  unwanted: List<Tag>,
   is_short: Bool,
   has_unknown_dislike: Bool = false,
 }
@@ -70,7 +75,7 @@ fn picked<T: Copy>(items: [T], bits: u8) -> List<T> {
 }
 
 // Most generated gifts would be refused for their length or their shows. So each is also tried at
-// full length, and then with everything set in the same shows.
+// full length, and then with everything set in the same shows. So are dislikes of any kind.
 fn World.gifts(self) -> List<Gift> {
   gift = Gift {
     story: Sheet {
@@ -78,12 +83,38 @@ fn World.gifts(self) -> List<Gift> {
       tags: @own.tags + picked(@requests.flat_map(request => request.tags), @borrowed_tags),
     },
     requests: @requests.map(request => Sheet { shows: request.shows, tags: request.tags }),
-    unwanted: @unwanted,
+    unwanted: @unwanted.map(theme => Tag.theme(theme)),
     is_short: @is_short,
   }
 
   long = Gift { ..gift, is_short: false }
-  [gift, long, long.set_in([:here]), long.set_in([:there]), long.set_in([:here, :there])]
+  picky = Gift { ..long, unwanted: long.story.tags_for(@other_dislikes) }
+  [
+    gift,
+    long,
+    long.set_in([:here]),
+    long.set_in([:there]),
+    long.set_in([:here, :there]),
+    picky,
+    picky.set_in([:here]),
+  ]
+}
+
+fn Sheet.tags_for(self, dislikes: [Dislike]) -> List<Tag> {
+  dislikes.filter_map(dislike => match dislike {
+    :free(tag) => some(tag)
+    :whole_tag(at) => @pick_tag(at)
+    :part_of_tag(at) => @pick_tag(at).map(tag => tag.without_first_person())
+  })
+}
+
+fn Sheet.pick_tag(self, at: u8) -> Tag? {
+  if @tags.is_empty() { none } else { @tags[Int(at) % @tags.size] }
+}
+
+fn Tag.without_first_person(self) -> Tag {
+  :relationship(bond, group) = self else return self
+  if group is [_, other] { :person(other) } else { :relationship(bond, copy group[1..]) }
 }
 
 fn Gift.set_in(self, shows: List<Show>) -> Gift {
@@ -94,7 +125,9 @@ fn Gift.set_in(self, shows: List<Show>) -> Gift {
   }
 }
 
-fn Gift.all_tags(self) -> List<Tag> { @story.tags + @requests.flat_map(request => request.tags) }
+fn Gift.all_tags(self) -> List<Tag> {
+  @story.tags + @requests.flat_map(request => request.tags) + @unwanted
+}
 
 fn World.parents(self, theme: Theme) -> List<Theme> {
   Theme.all.filter(other => {
@@ -134,9 +167,7 @@ fn Sheet.understand(self, tag: Tag) -> Thing? {
   }
 }
 
-fn Sheet.things(self) -> List<Thing> {
-  @shows.map(show => Thing.show(show)) + @tags.filter_map(tag => @understand(tag))
-}
+fn Sheet.things(self) -> List<Thing> { @shows.map(show => Thing.show(show)) + @entries() }
 
 fn Sheet.has_unclear_tag(self) -> Bool {
   @has_unknown_tag or @tags.any(tag => @understand(tag) is none)
@@ -173,12 +204,48 @@ fn World.might_have(self, sheet: Sheet, wanted: Thing) -> Bool {
     or if wanted is :show(_) { sheet.has_unknown_show } else { sheet.has_unclear_tag() }
 }
 
+// The recipient's list, with the shows that settle its shared names.
+fn Gift.dislikes(self) -> Sheet {
+  is_anywhere = @requests.any(request => request.shows.is_empty() or request.has_unknown_show)
+  Sheet {
+    shows: if is_anywhere { [] } else { @requests.flat_map(request => request.shows) },
+    tags: @unwanted,
+    has_unknown_tag: @has_unknown_dislike,
+  }
+}
+
+fn Sheet.entries(self) -> List<Thing> { @tags.filter_map(tag => @understand(tag)) }
+
+fn World.excludes(self, dislike: Thing, sheet: Sheet) -> Bool {
+  :relationship(bond, people) = dislike else return @has(sheet, dislike)
+  sheet.things().any(thing => {
+    thing is :relationship(tagged_bond, tagged) and tagged_bond == bond and has_each(tagged, people)
+  })
+}
+
+// Crosses off the people one at a time, so that nobody counts twice.
+fn has_each(group: [Person], people: [Person]) -> Bool {
+  var left = copy group
+  for person in people {
+    at = left.find(person) else return false
+    _ = left.remove(at)
+  }
+
+  true
+}
+
+fn World.certainly_passes(self, story: Sheet, list: Sheet) -> Bool {
+  not list.has_unclear_tag()
+    and not list.entries().any(dislike => @excludes(dislike, story))
+    and (list.tags.is_empty() or not story.is_unclear())
+}
+
 fn World.expected_verdict(self, gift: Gift) -> Verdict {
   story = gift.story
   in_reach = gift.requests.filter(request => request.things().all(each => @might_have(story, each)))
-  disliked = gift.unwanted.filter(theme => @has(story, :theme(theme)))
-  is_excused = disliked.all(theme => {
-    in_reach.any(request => request.is_unclear() or @has(request, :theme(theme)))
+  disliked = gift.dislikes().entries().filter(dislike => @excludes(dislike, story))
+  is_excused = disliked.all(dislike => {
+    in_reach.any(request => request.is_unclear() or @excludes(dislike, request))
   })
 
   if gift.is_short or in_reach.is_empty() or not is_excused { return :revise }
@@ -187,8 +254,7 @@ fn World.expected_verdict(self, gift: Gift) -> Verdict {
     not request.is_unclear() and request.things().all(each => @has(story, each))
   })
 
-  is_safe = gift.unwanted.is_empty() or (disliked.is_empty() and not story.is_unclear())
-  if is_filled and is_safe and not gift.has_unknown_dislike { :accept } else { :ask_moderator }
+  if is_filled and @certainly_passes(story, gift.dislikes()) { :accept } else { :ask_moderator }
 }
 
 // The same world, as people would type it.
@@ -297,8 +363,7 @@ fn World.review(self, gift: Gift, asked: Style = :plain, tagged: Style = :plain)
   recipient = Recipient {
     name: "Juniper",
     requests: gift.requests.map(request => request.spell(asked)),
-    unwanted: gift.unwanted.map(theme => spell_name(theme.name, asked))
-      + unknown_if(gift.has_unknown_dislike),
+    unwanted: gift.dislikes().spell(asked).tags,
   }
 
   Request { fandoms, tags } = gift.story.spell(tagged)
@@ -320,6 +385,10 @@ test "the verdict is the model's" (world: World, asked: Style, tagged: Style) {
   }
 }
 
+fn Gift.has_unclear_sign_up(self) -> Bool {
+  @dislikes().is_unclear() or @requests.any(request => request.is_unclear())
+}
+
 test "synonyms, nicknames and the order of characters change nothing, not even a note" (
   world: World,
   asked: Style,
@@ -328,7 +397,7 @@ test "synonyms, nicknames and the order of characters change nothing, not even a
   for gift in world.gifts() {
     // A question quotes an unclear name as it was typed.
     quotes_a_synonym = (tagged is :synonyms and gift.story.is_unclear())
-      or (asked is :synonyms and gift.requests.any(request => request.is_unclear()))
+      or (asked is :synonyms and gift.has_unclear_sign_up())
     if not quotes_a_synonym {
       expect world.review(gift, asked, tagged) == world.review(gift)
     }
@@ -364,18 +433,19 @@ fn Gift.with_unknown(take self, place: Place) -> Gift {
 // Returns the gift with each thing that an unknown tag in this place might turn out to be. The tags
 // that are likeliest to matter are the themes and those that the gift has somewhere else.
 fn Gift.with_each_meaning(self, place: Place, other: Tag) -> List<Gift> {
+  likely = [other] + @all_tags() + Theme.all.map(theme => Tag.theme(theme))
   match place {
     :shows(at) => Show.all.map(show => {
       var gift = copy self
       gift.sheet(at).shows.push(show)
       gift
     })
-    :tags(at) => ([other] + @all_tags() + Theme.all.map(theme => Tag.theme(theme))).map(tag => {
+    :tags(at) => likely.map(tag => {
       var gift = copy self
       gift.sheet(at).tags.push(tag)
       gift
     })
-    :dislikes => Theme.all.map(theme => Gift { ..self, unwanted: @unwanted + [theme] })
+    :dislikes => likely.map(tag => Gift { ..self, unwanted: @unwanted + [tag] })
   }
 }
 
@@ -436,6 +506,9 @@ test "accept and revise stand, whoever a shared name turns out to mean" (world: 
     expect world.review(Gift { ..gift, story }).verdict == before
     expect world.review(Gift { ..gift, requests }).verdict == before
     expect world.review(Gift { ..gift, story, requests }).verdict == before
+    unwanted = gift.dislikes().clarified().tags
+    expect world.review(Gift { ..gift, unwanted }).verdict == before
+    expect world.review(Gift { ..gift, story, requests, unwanted }).verdict == before
   }
 }
 

@@ -50,15 +50,17 @@ fn describe_fault(hierarchy: Hierarchy, gift: Gift, fault: Fault) -> List<Text> 
     :too_short(words, min_words) => {
       ["It has {word_count(words)}, and needs at least {min_words.with_commas()}."]
     }
-    :unwanted(theme) => [describe_unwanted(hierarchy, gift, theme)]
+    :unwanted(dislike) => [describe_unwanted(hierarchy, gift, dislike)]
     :unfilled(missing_from_each) => describe_unfilled(hierarchy, gift, missing_from_each)
   }
 }
 
-fn describe_unwanted(hierarchy: Hierarchy, gift: Gift, theme: Meaning) -> Text {
-  narrower =
-    gift.tags.meanings.filter(tag => tag != theme and hierarchy.implied_by([tag]).has(theme))
-  var text = "Your recipient doesn't want {quote(hierarchy.label(theme))}"
+fn describe_unwanted(hierarchy: Hierarchy, gift: Gift, dislike: Meaning) -> Text {
+  narrower = gift.tags.meanings.filter(tag => {
+    tag != dislike and dislike.excludes_any(hierarchy.implied_by([tag]))
+  })
+
+  var text = "Your recipient doesn't want {quote(hierarchy.label(dislike))}"
   if not narrower.is_empty() {
     text.add(", which includes {list(hierarchy, narrower, "and")}")
   }
@@ -103,11 +105,11 @@ fn describe_question(hierarchy: Hierarchy, question: Question) -> Text {
     :story_tag(doubt) => "The story's {describe_doubt(hierarchy, doubt)}."
     :request_tag(at, doubt) => "In request {at + 1}, the {describe_doubt(hierarchy, doubt)}."
     :unwanted_tag(doubt) => "The unwanted {describe_doubt(hierarchy, doubt)}."
-    :requested_and_unwanted(theme) => {
-      "The story has {quote(hierarchy.label(theme))}, which is unwanted, but its request calls for it."
+    :requested_and_unwanted(dislike) => {
+      "The story has {quote(hierarchy.label(dislike))}, which is unwanted, but its request calls for it."
     }
-    :perhaps_requested(theme) => {
-      "The story has {quote(hierarchy.label(theme))}, which is unwanted, but an unclear request may call for it."
+    :perhaps_requested(dislike) => {
+      "The story has {quote(hierarchy.label(dislike))}, which is unwanted, but an unclear request may call for it."
     }
     :no_requests => "The recipient has no requests."
   }

@@ -11,7 +11,7 @@ pub data Tags { meanings: List<Meaning> = [], doubts: List<Doubt> = [] }
 // `or_bond` is set, it could also mean that bond between the characters whose names it joins.
 pub data Doubt { typed: Text, expected: Kind, candidates: List<Meaning>, or_bond: Bond? = none }
 
-pub type Kind = fandom | character | theme | tag
+pub type Kind = fandom | character | tag
 
 // Reads the fandoms and other tags of a story or a request.
 pub fn read(hierarchy: Hierarchy, fandoms: [Text], others: [Text]) -> Tags {
@@ -47,17 +47,33 @@ pub fn read(hierarchy: Hierarchy, fandoms: [Text], others: [Text]) -> Tags {
   tags
 }
 
-// Reads a recipient's unwanted themes.
-pub fn read_themes(hierarchy: Hierarchy, themes: [Text]) -> Tags {
-  claim every typed in themes { result.accounts_for(typed, hierarchy.themes_named(typed)) }
+// Reads a list of dislikes that binds these requests. Their fandoms together settle shared names,
+// unless one of the requests could be set anywhere.
+pub fn read_unwanted(hierarchy: Hierarchy, requests: [Tags], entries: [Text]) -> Tags {
+  claim every typed in entries { result.accounts_for_tag(hierarchy, typed) }
   claim every meaning in result.meanings {
-    any typed in themes { hierarchy.themes_named(typed).has(meaning) }
+    any typed in entries { can_mean(hierarchy, typed, meaning) }
+  }
+
+  is_settled = requests.all(request => request.has_clear_setting())
+  setting = Setting {
+    fandoms: if is_settled { requests.flat_map(request => request.fandoms()) } else { [] },
   }
 
   var tags = Tags {}
-  for typed in themes { tags.add(typed, :theme, hierarchy.themes_named(typed)) }
+  for at, typed in entries {
+    invariant every done in entries[..at] { tags.accounts_for_tag(hierarchy, done) }
+
+    tags.add_tag(hierarchy, setting, typed)
+  }
 
   tags
+}
+
+pub fn Tags.fandoms(self) -> List<Meaning> { @meanings.filter(meaning => meaning is :fandom(_)) }
+
+fn Tags.has_clear_setting(self) -> Bool {
+  not @fandoms().is_empty() and not @doubts.any(doubt => doubt.expected is :fandom)
 }
 
 fn Tags.add_tag(edit self, hierarchy: Hierarchy, setting: Setting, typed: Str) {

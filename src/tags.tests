@@ -59,9 +59,24 @@ test "a character never hides a theme of the same name" {
     == ["Starfall", "Death? Death (Starfall) | Character Death"]
 }
 
-test "unwanted themes can only be themes" {
-  expect read_themes(sample_hierarchy(), ["Death", "Jo", "Spiders"]).summary()
-    == ["Character Death", "Jo?", "Spiders?"]
+// Reads dislikes for requests that are set in these fandoms.
+fn disliking(settings: List<List<Text>>, entries: List<Text>) -> List<Text> {
+  requests = settings.map(fandoms => read(sample_hierarchy(), fandoms, ["Spiders"]))
+  read_unwanted(sample_hierarchy(), requests, entries).summary()
+}
+
+test "a dislike can be a theme, a character or a relationship, but not a fandom" {
+  expect disliking([["HL"]], ["Death", "Jo", " ", "Samira", "Sam & Jo", "Spiders", "HL"])
+    == ["Character Death", "Jo", "Mira Holt/Sam Reyes", "Jo & Sam Reyes", "Spiders?", "HL?"]
+  expect disliking([["Starfall"]], ["Death"]) == ["Death? Death (Starfall) | Character Death"]
+}
+
+test "the fandoms of all the requests settle a dislike, unless one has none or an unclear one" {
+  expect disliking([["HL"], ["Harbor Lights"]], ["Sam"]) == ["Sam Reyes"]
+
+  other: List<Text> = each(["Starfall"], [], [" "], ["Harbour"], ["HL", "The Show"])
+  expect disliking(each([["HL"], other], [other, ["HL"]], []), ["Sam"])
+    == ["Sam? Sam Reyes | Sam (Starfall)"]
 }
 
 test "a relationship is the same in any order and any spelling" {

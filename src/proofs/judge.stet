@@ -20,7 +20,7 @@ spec fn clears_up_wishes(before: Wishes, after: Wishes) -> Bool {
 }
 
 // Unless the moderator is asked, the verdict stands whatever the unclear tags on the story, in the
-// requests and among the unwanted themes turn out to mean.
+// requests and among the dislikes turn out to mean.
 pub proof fn no_verdict_is_a_guess(
   hierarchy: Hierarchy,
   min_words: Size,
@@ -95,8 +95,8 @@ proof fn faults_stand(
     misses_every_request(after.certain, after.doubts, clearer.requests)
   }
 
-  claim if has_unasked_theme(hierarchy, before.certain, before.doubts, wishes) {
-    has_unasked_theme(hierarchy, after.certain, after.doubts, clearer)
+  claim if has_unasked_dislike(hierarchy, before.certain, before.doubts, wishes) {
+    has_unasked_dislike(hierarchy, after.certain, after.doubts, clearer)
   }
 
   prove every at in 0..wishes.requests.size {
