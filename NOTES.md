@@ -67,9 +67,9 @@
   bars it in the list's order, and at the end the story's unclear tags.
 - A fault that's certain means "revise", even if there are questions too. The moderator still sees
   those.
-- The moderator gets the questions about the list of each request that a story might fill, unless it
-  fills one, certainly passes that one's list and raises no other question. They follow those about
-  the recipient's list, and a question that several lists raise is asked once.
+- A story that goes to the moderator brings the questions about the list of each request that it
+  might fill. So does one that's sent back, unless it fills a request and certainly passes its list.
+  They follow those about the recipient's list, and one that several lists raise is asked once.
 - A story is accepted for the first request that it fills and whose list it certainly passes: the
   list excludes nothing on the story, no entry is unclear, and, if the list has any entry, no fandom
   or tag on the story is unclear. A request with no fandoms and no tags is filled by any story.

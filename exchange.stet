@@ -8,7 +8,7 @@ part proofs/exchange
 import json { Json }
 import ./src/announcement
 import ./src/hierarchy { Hierarchy }
-import ./src/judge { Gift, Wishes }
+import ./src/judge { Gift, Wish, Wishes }
 import ./src/meaning
 import ./src/names
 import ./src/notes { quote }
@@ -30,8 +30,9 @@ pub data Setup { min_words: Size, hierarchy: Definitions, recipients: List<Recip
 // `unwanted` has no default, so that a list that got lost isn't taken for an empty one.
 pub data Recipient { name: Name, requests: List<Request>, unwanted: List<Text> }
 
-// A story fills a request if it has all of its fandoms and tags.
-pub data Request { fandoms: List<Text>, tags: List<Text> = [] }
+// A story fills a request if it has all of its fandoms and tags. `unwanted` binds this request
+// alone, on top of the recipient's list.
+pub data Request { fandoms: List<Text>, tags: List<Text> = [], unwanted: List<Text> = [] }
 
 pub data Story { writer: Name, recipient: Text, words: Size, fandoms: List<Text>, tags: List<Text> }
 
@@ -75,12 +76,22 @@ pub fn Exchange.new(setup: Setup) -> Exchange fails Error {
   for recipient in setup.recipients {
     key = names.key(recipient.name)
     if wishes.has(key) { fail Error.repeated_recipient(recipient.name) }
-    requests = recipient.requests.map(request => tags.read(known, request.fandoms, request.tags))
-    unwanted = tags.read_unwanted(known, requests, recipient.unwanted)
-    wishes[key] = Wishes { requests, unwanted }
+    wishes[key] = read_wishes(known, recipient)
   }
 
   Exchange { min_words: setup.min_words, hierarchy: known, wishes }
+}
+
+fn read_wishes(known: Hierarchy, recipient: Recipient) -> Wishes {
+  requests = recipient.requests.map(request => read_wish(known, request))
+  wanted = requests.map(request => request.wanted)
+  Wishes { requests, unwanted: tags.read_unwanted(known, wanted, recipient.unwanted) }
+}
+
+fn read_wish(known: Hierarchy, request: Request) -> Wish {
+  wanted = tags.read(known, request.fandoms, request.tags)
+  unwanted = tags.read_unwanted(known, [wanted], request.unwanted)
+  Wish { wanted, unwanted }
 }
 
 pub fn Exchange.check(self, story: Story) -> Review {
@@ -117,7 +128,8 @@ pub fn Exchange.check(self, story: Story) -> Review {
     verdict: findings.verdict(),
     note_for_writer: notes.for_writer(@hierarchy, gift, findings),
     questions_for_moderator: notes.for_moderator(@hierarchy, findings),
-    message_for_recipient: findings.accepted_for().map(at => @announce(wishes.requests[at], story)),
+    message_for_recipient: findings.accepted_for()
+      .map(at => { @announce(wishes.requests[at].wanted, story) }),
   }
 }
 
@@ -141,13 +153,8 @@ spec fn are_wishes_of(
 ) -> Bool {
   wishes.size == recipients.size and every recipient in recipients {
     wishes.get(names.key(recipient.name)) is some(wished)
-      and tags.read_unwanted(known, wished.requests, recipient.unwanted) returns _
-      and wished.unwanted == tags.read_unwanted(known, wished.requests, recipient.unwanted)
-      and wished.requests.size == recipient.requests.size
-      and every at, request in recipient.requests {
-        tags.read(known, request.fandoms, request.tags) returns _
-          and wished.requests[at] == tags.read(known, request.fandoms, request.tags)
-      }
+      and read_wishes(known, recipient) returns _
+      and wished == read_wishes(known, recipient)
   }
 }
 

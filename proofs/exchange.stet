@@ -47,7 +47,8 @@ pub proof fn an_unwanted_theme_is_never_given(
     accepted_by_the_sign_up(checker, setup.recipients, recipient, story)
     if checker.wishes.get(names.key(story.recipient)) is some(wishes) {
       top = chain[chain.size - 1]
-      a_dislike_is_read(known, setup.hierarchy, wishes.requests, recipient.unwanted, dislike, top)
+      wanted = wishes.requests.map(request => request.wanted)
+      a_dislike_is_read(known, setup.hierarchy, wanted, recipient.unwanted, dislike, top)
     }
 
     a_tag_is_read(known, setup.hierarchy, story, tag, chain[0])
@@ -88,8 +89,8 @@ proof fn accepted_by_the_sign_up(
     findings =
       judge.examine(known, checker.min_words, wishes, Gift { words: story.words, tags: tagged })
     if findings.accepted_for() is some(at) {
-      prove judge.has_all_of(present, wishes.requests[at])
-      prove wishes.requests[at]
+      prove judge.has_all_of(present, wishes.requests[at].wanted)
+      prove wishes.requests[at].wanted
         == tags.read(known, recipient.requests[at].fandoms, recipient.requests[at].tags)
     }
   }

@@ -1,4 +1,4 @@
-// What people hear about unwanted characters and pairings, word for word. These use the example's
+// What people hear about dislikes in either kind of list, word for word. These use the example's
 // hierarchy, in which Harbor Lights and Starfall each have a Sam.
 import json
 import ../exchange { Exchange, Recipient, Request, Review, Setup, Story }
@@ -17,7 +17,9 @@ fn SignUp.review(self, tags: List<Text>, fandoms: List<Text> = ["Harbor Lights"]
   checker.check(Story { writer: "Quill", recipient: "Juniper", words: 1500, fandoms, tags })
 }
 
-fn in_harbor(tags: List<Text>) -> Request { Request { fandoms: ["Harbor Lights"], tags } }
+fn in_harbor(tags: List<Text>, unwanted: List<Text> = []) -> Request {
+  Request { fandoms: ["Harbor Lights"], tags, unwanted }
+}
 
 fn accepted(request: Int, fandom: Str = "Harbor Lights") -> Review {
   Review {
@@ -109,4 +111,109 @@ test "a request for a trio calls for its pairs, but a trio never fills a request
     take_out("“Jo/Mira Holt/Sam Reyes”"),
     "Request 1 still needs “Mira Holt/Sam Reyes”.",
   ])
+}
+
+// A request's own list.
+
+const any_will_do = "It has to fill one whole request. Any of these will do."
+
+test "a request's list binds that request alone" {
+  sign_up = SignUp {
+    requests: [
+      in_harbor(["Fluff"], unwanted: ["Jo", "Character Death"]),
+      in_harbor(["Hurt/Comfort"], unwanted: ["Romance"]),
+    ],
+  }
+
+  expect sign_up.review(["Fluff", "H/C", "Jo"]) == accepted(2)
+  expect sign_up.review(["Fluff", "H/C", "Samira"]) == accepted(1)
+  expect sign_up.review(["Fluff", "Mira/Jo", "Drowning"]) == sent_back([
+    any_will_do,
+    "Request 1 rules out “Jo”, which includes “Jo/Mira Holt”.",
+    "Request 1 rules out “Character Death”, which includes “Drowning”.",
+    "Request 2 still needs “Hurt/Comfort”.",
+    "Request 2 rules out “Romance”, which includes “Jo/Mira Holt”.",
+  ])
+}
+
+test "an unclear entry or tag only holds up a request that has a list" {
+  sign_up = SignUp {
+    requests: [
+      in_harbor(["Fluff"], unwanted: ["Clowns"]),
+      in_harbor(["Jo"]),
+      Request { fandoms: ["Starfall"], unwanted: ["Sam"] },
+    ],
+  }
+
+  expect sign_up.review(["Fluff"])
+    == held_up(["In request 1, the unwanted tag “Clowns” isn't in the tag hierarchy."])
+  expect sign_up.review(["Fluff", "Jo", "Post-Canon"]) == accepted(2)
+  expect sign_up.review(["Vega", "Post-Canon"], ["Starfall"]) == held_up_by_post_canon()
+  expect sign_up.review(["Sam"], ["Starfall"]) == sent_back([
+    any_will_do,
+    "Request 1 still needs “Harbor Lights” and “Fluff”.",
+    "Request 2 still needs “Harbor Lights” and “Jo”.",
+    "Request 3 rules out “Sam (Starfall)”.",
+  ])
+}
+
+test "a list of blank entries is an empty one" {
+  expect SignUp { requests: [in_harbor([], unwanted: [" "])] }.review(["Post-Canon"]) == accepted(1)
+}
+
+test "a barred request excuses nothing on the recipient's list" {
+  sign_up = SignUp {
+    requests: [in_harbor(["Drowning"], unwanted: ["Jo"]), in_harbor(["Fluff"])],
+    unwanted: ["Character Death"],
+  }
+
+  expect sign_up.review(["Drowning", "Fluff"]) == held_up([called_for("Character Death")])
+  expect sign_up.review(["Drowning", "Fluff", "Jo"])
+    == sent_back([take_out("“Character Death”, which includes “Drowning”")])
+}
+
+test "an entry doesn't bar a request that calls for it, and the moderator is asked once" {
+  request = in_harbor(["Sam & Jo"], unwanted: ["Jo"])
+  sign_up =
+    each(SignUp { requests: [request] }, SignUp { requests: [request, request], unwanted: ["Jo"] })
+  expect sign_up.review(["Jo & Sam"]) == held_up([called_for("Jo")])
+}
+
+test "what one request calls for still bars another" {
+  sign_up = SignUp { requests: [in_harbor([], unwanted: ["Jo"]), in_harbor(["Jo", "Fluff"])] }
+  expect sign_up.review(["Jo"])
+    == sent_back([any_will_do, "Request 1 rules out “Jo”.", "Request 2 still needs “Fluff”."])
+}
+
+test "an entry doesn't bar a request that has an unclear fandom or tag" {
+  perhaps = "The story has “Jo”, which is unwanted, but an unclear request may call for it."
+  expect SignUp { requests: [in_harbor(["Joe"], unwanted: ["Jo"])] }.review(["Jo"])
+    == held_up([perhaps, "In request 1, the tag “Joe” isn't in the tag hierarchy."])
+  expect SignUp { requests: [Request { fandoms: ["Harbour"], unwanted: ["Jo"] }] }.review(["Jo"])
+    == held_up([perhaps, "In request 1, the fandom “Harbour” isn't in the tag hierarchy."])
+}
+
+test "a story that's held up anyway brings the questions about each list that might bind it" {
+  requests: List<Request> = [
+    in_harbor([]),
+    in_harbor([], unwanted: ["Jo/Zed"]),
+    in_harbor([], unwanted: ["Clowns", "Mira"]),
+    in_harbor(["Fluff"], unwanted: ["Clowns"]),
+  ]
+
+  expect SignUp { requests }.review(["Mira"]) == accepted(1)
+  expect SignUp { requests, unwanted: ["Spiders"] }.review(["Mira"]) == held_up([
+    "The unwanted tag “Spiders” isn't in the tag hierarchy.",
+    "In request 2, the unwanted character “Zed” isn't in the tag hierarchy.",
+  ])
+
+  expect SignUp { requests, unwanted: ["Spiders"] }.review(["Post-Canon"]).questions_for_moderator
+    .has("The story's tag “Post-Canon” isn't in the tag hierarchy.")
+  expect SignUp { requests, unwanted: ["Mira"] }.review(["Mira"])
+    == sent_back([take_out("“Mira Holt”")])
+}
+
+test "a writer whose story is barred hears of its unclear tags too" {
+  expect SignUp { requests: [in_harbor([], unwanted: ["Jo"])] }.review(["Jo", "Post-Canon"])
+    == sent_back(["Request 1 rules out “Jo”.", "Your tag “Post-Canon” isn't in the tag hierarchy."])
 }

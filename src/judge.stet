@@ -6,22 +6,30 @@ import ./meaning { Meaning }
 import ./tags { Doubt, Tags }
 
 pub data Gift { words: Size, tags: Tags }
-pub data Wishes { requests: List<Tags>, unwanted: Tags }
+pub data Wishes { requests: List<Wish>, unwanted: Tags }
 
-// `filled` is the position of the first request that the gift certainly fills.
+// One request, and the dislikes that bind it alone.
+pub data Wish { wanted: Tags, unwanted: Tags }
+
+// `filled` is the position of the first request that the gift certainly fills, and whose own list
+// it certainly passes.
 pub data Findings { filled: Size?, faults: List<Fault>, questions: List<Question> }
 
 // What the writer has to change, whatever the unclear tags turn out to mean.
 pub type Fault =
   | too_short(words: Size, min_words: Size)
   | unwanted(dislike: Meaning)
-  | unfilled(missing_from_each: List<List<Meaning>>)
+  | unfilled(shortfalls: List<Shortfall>)
+
+// What keeps a story from filling one request.
+pub data Shortfall { missing: List<Meaning>, barred_by: List<Meaning> }
 
 // What only the moderator can settle.
 pub type Question =
   | story_tag(Doubt)
   | request_tag(request: Size, Doubt)
   | unwanted_tag(Doubt)
+  | unwanted_in_request(request: Size, Doubt)
   | requested_and_unwanted(dislike: Meaning)
   | perhaps_requested(dislike: Meaning)
   | no_requests
@@ -46,14 +54,18 @@ pub fn examine(hierarchy: Hierarchy, min_words: Size, wishes: Wishes, gift: Gift
   claim (result.verdict() is :accept)
     == (gift.words >= min_words
       and is_free_of(present, gift.tags.doubts, wishes.unwanted)
-      and any request in wishes.requests { has_all_of(present, request) })
+      and any request in wishes.requests { satisfies(present, gift.tags.doubts, request) })
   claim (result.verdict() is :revise)
     == (gift.words < min_words
-      or misses_every_request(present, gift.tags.doubts, wishes.requests)
+      or misses_every_request(hierarchy, present, gift.tags.doubts, wishes.requests)
       or has_unasked_dislike(hierarchy, present, gift.tags.doubts, wishes))
   claim if result.verdict() is :ask_moderator { result.questions.size > 0 }
   claim if result.accepted_for() is some(at) {
-    at < wishes.requests.size and has_all_of(present, wishes.requests[at])
+    at < wishes.requests.size
+      and satisfies(present, gift.tags.doubts, wishes.requests[at])
+      and every earlier in 0..at {
+        not satisfies(present, gift.tags.doubts, wishes.requests[earlier])
+      }
   }
 
   contents = Contents {
@@ -61,20 +73,34 @@ pub fn examine(hierarchy: Hierarchy, min_words: Size, wishes: Wishes, gift: Gift
     doubts: gift.tags.doubts,
   }
 
-  filled = wishes.requests.find_where(request => contents.fills(request))
+  filled = wishes.requests.find_where(request => {
+    contents.fills(request.wanted) and contents.passes(request.unwanted)
+  })
+
   var findings = Findings { filled, faults: [], questions: [] }
 
   if gift.words < min_words { findings.faults.push(:too_short(gift.words, min_words)) }
   findings.check_unwanted(hierarchy, wishes, contents)
+
+  // Once a request is filled, the others' lists only come up if the moderator is asked anyway.
+  lists_matter =
+    filled is none or (findings.faults.is_empty() and not contents.passes(wishes.unwanted))
+  if lists_matter {
+    findings.ask_about_lists(hierarchy, wishes.requests, contents)
+  }
+
   if filled is none {
-    findings.explain_unfilled(wishes.requests, contents)
+    findings.explain_unfilled(hierarchy, wishes.requests, contents)
   } else if findings.questions.any(question => question is :perhaps_requested(_)) {
-    findings.ask_about(wishes.requests, contents)
+    findings.ask_about(hierarchy, wishes.requests, contents)
   }
 
   might_be_unwanted = not wishes.unwanted.meanings.is_empty()
-  might_fill = filled is none and wishes.requests.any(request => contents.might_fill(request))
-  if might_be_unwanted or might_fill {
+  might_sway_a_request = lists_matter and wishes.requests.any(request => {
+    contents.might_fill(hierarchy, request) and (filled is none or not request.unwanted.is_empty())
+  })
+
+  if might_be_unwanted or might_sway_a_request {
     findings.questions.append(contents.doubts.map(doubt => Question.story_tag(doubt)))
   }
 
@@ -96,12 +122,12 @@ fn Findings.check_unwanted(edit self, hierarchy: Hierarchy, wishes: Wishes, cont
 
     // The writer can't be blamed for something that their request calls for, or may turn out to.
     was_requested = wishes.requests.any(request => {
-      contents.might_fill(request) and calls_for(hierarchy, request, dislike)
+      contents.might_fill(hierarchy, request) and request.calls_for(hierarchy, dislike)
     })
 
     if was_requested {
       @questions.push(:requested_and_unwanted(dislike))
-    } else if wishes.requests.any(request => contents.might_fill_unclear(request)) {
+    } else if wishes.requests.any(request => contents.might_fill_unclear(hierarchy, request)) {
       @questions.push(:perhaps_requested(dislike))
     } else {
       @faults.push(:unwanted(dislike))
@@ -111,30 +137,55 @@ fn Findings.check_unwanted(edit self, hierarchy: Hierarchy, wishes: Wishes, cont
   @questions.append(wishes.unwanted.doubts.map(doubt => Question.unwanted_tag(doubt)))
 }
 
-fn calls_for(hierarchy: Hierarchy, request: Tags, dislike: Meaning) -> Bool {
-  dislike.excludes_any(hierarchy.implied_by(request.meanings))
+// Asks about the list of each request that the story might fill.
+fn Findings.ask_about_lists(edit self, hierarchy: Hierarchy, requests: [Wish], contents: Contents) {
+  for at, request in requests {
+    if not contents.might_fill(hierarchy, request) { continue }
+    for dislike in request.unwanted.meanings {
+      if not dislike.excludes_any(contents.certain) { continue }
+
+      // It didn't bar the request, so that either calls for it or is unclear.
+      if request.calls_for(hierarchy, dislike) {
+        @questions.push_unique(:requested_and_unwanted(dislike))
+      } else {
+        @questions.push_unique(:perhaps_requested(dislike))
+      }
+    }
+
+    @questions.append(request.unwanted.doubts.map(doubt => Question.unwanted_in_request(at, doubt)))
+  }
 }
 
-fn Findings.explain_unfilled(edit self, requests: [Tags], contents: Contents) {
+fn Findings.explain_unfilled(
+  edit self,
+  hierarchy: Hierarchy,
+  requests: [Wish],
+  contents: Contents,
+) {
   if requests.is_empty() {
     @questions.push(:no_requests)
-  } else if not requests.any(request => contents.might_fill(request)) {
-    @faults.push(:unfilled(requests.map(request => contents.missing_from(request))))
+  } else if not requests.any(request => contents.might_fill(hierarchy, request)) {
+    @faults.push(:unfilled(requests.map(request => contents.shortfall(hierarchy, request))))
   } else {
-    @ask_about(requests, contents)
+    @ask_about(hierarchy, requests, contents)
   }
 }
 
 // Asks about the unclear tags in each request that the story might fill.
-fn Findings.ask_about(edit self, requests: [Tags], contents: Contents) {
+fn Findings.ask_about(edit self, hierarchy: Hierarchy, requests: [Wish], contents: Contents) {
   claim (@questions.size > 0)
-    == (old @questions.size > 0 or requests.any(request => contents.might_fill_unclear(request)))
+    == (old @questions.size > 0
+      or requests.any(request => contents.might_fill_unclear(hierarchy, request)))
 
   for at, request in requests {
-    if contents.might_fill(request) {
-      @questions.append(request.doubts.map(doubt => Question.request_tag(at, doubt)))
+    if contents.might_fill(hierarchy, request) {
+      @questions.append(request.wanted.doubts.map(doubt => Question.request_tag(at, doubt)))
     }
   }
+}
+
+fn Wish.calls_for(self, hierarchy: Hierarchy, dislike: Meaning) -> Bool {
+  dislike.excludes_any(hierarchy.implied_by(@wanted.meanings))
 }
 
 // What a story is known to have, and the tags that could add anything else to that.
@@ -144,12 +195,19 @@ fn Contents.fills(self, request: Tags) -> Bool {
   request.doubts.is_empty() and request.meanings.all(wanted => @certain.has(wanted))
 }
 
-fn Contents.might_fill(self, request: Tags) -> Bool {
-  request.meanings.all(wanted => @certain.has(wanted) or @might_add(wanted))
+// Whether a list of dislikes excludes nothing on the story, whatever the unclear tags mean.
+fn Contents.passes(self, unwanted: Tags) -> Bool {
+  unwanted.doubts.is_empty()
+    and unwanted.meanings.all(dislike => @doubts.is_empty() and not dislike.excludes_any(@certain))
 }
 
-fn Contents.might_fill_unclear(self, request: Tags) -> Bool {
-  not request.doubts.is_empty() and @might_fill(request)
+fn Contents.might_fill(self, hierarchy: Hierarchy, request: Wish) -> Bool {
+  request.wanted.meanings.all(wanted => @certain.has(wanted) or @might_add(wanted))
+    and not request.unwanted.meanings.any(dislike => @is_barred_by(hierarchy, request, dislike))
+}
+
+fn Contents.might_fill_unclear(self, hierarchy: Hierarchy, request: Wish) -> Bool {
+  not request.wanted.doubts.is_empty() and @might_fill(hierarchy, request)
 }
 
 // Only an unclear fandom can turn out to be a fandom, and it can't turn out to be anything else.
@@ -157,8 +215,18 @@ fn Contents.might_add(self, wanted: Meaning) -> Bool {
   @doubts.any(doubt => (doubt.expected is :fandom) == (wanted is :fandom(_)))
 }
 
-fn Contents.missing_from(self, request: Tags) -> List<Meaning> {
-  request.meanings.filter(wanted => not @certain.has(wanted))
+// An entry in a request's list doesn't bar it if the request calls for it, or may turn out to.
+fn Contents.is_barred_by(self, hierarchy: Hierarchy, request: Wish, dislike: Meaning) -> Bool {
+  dislike.excludes_any(@certain)
+    and request.wanted.doubts.is_empty()
+    and not request.calls_for(hierarchy, dislike)
+}
+
+fn Contents.shortfall(self, hierarchy: Hierarchy, request: Wish) -> Shortfall {
+  Shortfall {
+    missing: request.wanted.meanings.filter(wanted => not @certain.has(wanted)),
+    barred_by: request.unwanted.meanings.filter(entry => @is_barred_by(hierarchy, request, entry)),
+  }
 }
 
 // The terms of the claims. `present` is all that a story's clear tags imply.
@@ -177,21 +245,44 @@ pub spec fn is_free_of(present: Set<Meaning>, story_doubts: [Doubt], unwanted: T
   }
 }
 
+// The story certainly fills the request, and certainly passes its list.
+pub spec fn satisfies(present: Set<Meaning>, story_doubts: [Doubt], request: Wish) -> Bool {
+  has_all_of(present, request.wanted) and is_free_of(present, story_doubts, request.unwanted)
+}
+
 spec fn could_turn_into(doubts: [Doubt], meaning: Meaning) -> Bool {
   any doubt in doubts { (doubt.expected is :fandom) == (meaning is :fandom(_)) }
 }
 
-spec fn is_in_reach(present: Set<Meaning>, story_doubts: [Doubt], request: Tags) -> Bool {
-  every wanted in request.meanings { present.has(wanted) or could_turn_into(story_doubts, wanted) }
+// Whether the request is clear, and has no tag that the dislike would exclude.
+spec fn cannot_ask_for(hierarchy: Hierarchy, request: Wish, dislike: Meaning) -> Bool {
+  request.wanted.doubts.size == 0
+    and not is_hit(dislike, hierarchy.implied_by(request.wanted.meanings))
+}
+
+// Whether the story might have all that the request wants, and the request's list doesn't bar it.
+spec fn is_in_reach(
+  hierarchy: Hierarchy,
+  present: Set<Meaning>,
+  story_doubts: [Doubt],
+  request: Wish,
+) -> Bool {
+  every wanted in request.wanted.meanings {
+    present.has(wanted) or could_turn_into(story_doubts, wanted)
+  }
+    and every dislike in request.unwanted.meanings {
+      not (is_hit(dislike, present) and cannot_ask_for(hierarchy, request, dislike))
+    }
 }
 
 spec fn misses_every_request(
+  hierarchy: Hierarchy,
   present: Set<Meaning>,
   story_doubts: [Doubt],
-  requests: [Tags],
+  requests: [Wish],
 ) -> Bool {
   requests.size > 0
-    and every request in requests { not is_in_reach(present, story_doubts, request) }
+    and every request in requests { not is_in_reach(hierarchy, present, story_doubts, request) }
 }
 
 // Whether the story has something unwanted that no request within its reach could be asking for.
@@ -203,8 +294,8 @@ spec fn has_unasked_dislike(
 ) -> Bool {
   any dislike in wishes.unwanted.meanings {
     is_hit(dislike, present) and every request in wishes.requests {
-      if is_in_reach(present, story_doubts, request) {
-        request.doubts.size == 0 and not is_hit(dislike, hierarchy.implied_by(request.meanings))
+      if is_in_reach(hierarchy, present, story_doubts, request) {
+        cannot_ask_for(hierarchy, request, dislike)
       }
     }
   }
@@ -233,7 +324,7 @@ pub proof fn nothing_beneath_an_unwanted_theme_is_accepted(
 // Nothing stands in for a requested relationship or fandom. The story has to be tagged with it.
 pub proof fn no_stand_ins(hierarchy: Hierarchy, min_words: Size, wishes: Wishes, gift: Gift) {
   claim if examine(hierarchy, min_words, wishes, gift).accepted_for() is some(at) {
-    every wanted in wishes.requests[at].meanings {
+    every wanted in wishes.requests[at].wanted.meanings {
       if wanted is :relationship(_) | :fandom(_) { gift.tags.meanings.has(wanted) }
     }
   }

@@ -12,7 +12,10 @@ data Case {
 fn Case.findings(self) -> Findings {
   hierarchy = sample_hierarchy()
   requests = @requests.map(request => tags.read(hierarchy, ["HL"], request))
-  wishes = Wishes { requests, unwanted: tags.read_unwanted(hierarchy, requests, @unwanted) }
+  wishes = Wishes {
+    requests: requests.map(wanted => Wish { wanted, unwanted: Tags {} }),
+    unwanted: tags.read_unwanted(hierarchy, requests, @unwanted),
+  }
 
   examine(hierarchy, 1000, wishes, Gift {
     words: @words,
@@ -38,7 +41,8 @@ test "any one request will do, and extra tags are welcome" {
 
 test "pieces of two requests don't add up to one" {
   case = Case { requests: [["Jo", "Fluff"], ["Ben", "H/C"]], story: ["Jo", "H/C"] }
-  expect case.findings().faults is [:unfilled([[:theme("Fluff")], [:character(_)]])]
+  [:unfilled(shortfalls)] = case.findings().faults else panic("expected one fault")
+  expect shortfalls.map(shortfall => shortfall.missing) is [[:theme("Fluff")], [:character(_)]]
 }
 
 test "a broader theme doesn't fill a request for a narrower one" {

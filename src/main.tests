@@ -59,6 +59,14 @@ test "a misspelled field is refused, and not skipped" with scenarios {
   })
 }
 
+test "a request's own list has to be a list" with scenarios {
+  with_tool(() => {
+    write_file("setup", example_setup.replace(`"tags": ["Sam & Vega"]`, `"unwanted": "Jo"`))
+    result = run_command("setup stories")
+    expect result.exit_code == 1 and result.stdout == "" and result.stderr.contains("unwanted")
+  })
+}
+
 test "a member's name can't forge a line or control the terminal" with scenarios {
   with_tool(() => {
     write_file("stories", example_stories.replace(`"writer": "Wren"`, `"writer": "W\n\u001b[2J"`))

@@ -366,7 +366,7 @@ fn World.review(self, gift: Gift, asked: Style = :plain, tagged: Style = :plain)
     unwanted: gift.dislikes().spell(asked).tags,
   }
 
-  Request { fandoms, tags } = gift.story.spell(tagged)
+  Request { fandoms, tags, .. } = gift.story.spell(tagged)
   checker = Exchange(Setup { min_words: 100, hierarchy: definitions, recipients: [recipient] })
   checker.check(Story {
     writer: "Quill",

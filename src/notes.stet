@@ -1,6 +1,6 @@
 // Puts findings into words for the writer and for the moderator. Neither is for the recipient.
 import ./hierarchy { Hierarchy }
-import ./judge { Fault, Findings, Gift, Question }
+import ./judge { Fault, Findings, Gift, Question, Shortfall }
 import ./meaning { Meaning }
 import ./names
 import ./tags { Doubt }
@@ -50,39 +50,47 @@ fn describe_fault(hierarchy: Hierarchy, gift: Gift, fault: Fault) -> List<Text> 
     :too_short(words, min_words) => {
       ["It has {word_count(words)}, and needs at least {min_words.with_commas()}."]
     }
-    :unwanted(dislike) => [describe_unwanted(hierarchy, gift, dislike)]
-    :unfilled(missing_from_each) => describe_unfilled(hierarchy, gift, missing_from_each)
+    :unwanted(dislike) => {
+      what = describe_dislike(hierarchy, gift, dislike)
+      [
+        "Your recipient doesn't want {what}. Take it out of the story, and not just out of the tags.",
+      ]
+    }
+    :unfilled(shortfalls) => describe_unfilled(hierarchy, gift, shortfalls)
   }
 }
 
-fn describe_unwanted(hierarchy: Hierarchy, gift: Gift, dislike: Meaning) -> Text {
+// Names a dislike, and the story's other tags that it excludes.
+fn describe_dislike(hierarchy: Hierarchy, gift: Gift, dislike: Meaning) -> Text {
   narrower = gift.tags.meanings.filter(tag => {
     tag != dislike and dislike.excludes_any(hierarchy.implied_by([tag]))
   })
 
-  var text = "Your recipient doesn't want {quote(hierarchy.label(dislike))}"
+  var text = quote(hierarchy.label(dislike))
   if not narrower.is_empty() {
     text.add(", which includes {list(hierarchy, narrower, "and")}")
   }
 
-  text + ". Take it out of the story, and not just out of the tags."
+  text
 }
 
-fn describe_unfilled(
-  hierarchy: Hierarchy,
-  gift: Gift,
-  missing_from_each: [List<Meaning>],
-) -> List<Text> {
+fn describe_unfilled(hierarchy: Hierarchy, gift: Gift, shortfalls: [Shortfall]) -> List<Text> {
   var sentences = List<Text>()
-  if missing_from_each.size > 1 {
+  if shortfalls.size > 1 {
     sentences.push("It has to fill one whole request. Any of these will do.")
   }
 
-  for at, missing in missing_from_each {
-    hints = missing.filter_map(wanted => near_miss(hierarchy, gift, wanted))
-    sentences.push(
-      "Request {at + 1} still needs {list(hierarchy, missing, "and")}.{hints.join("")}"
-    )
+  for at, shortfall in shortfalls {
+    if not shortfall.missing.is_empty() {
+      hints = shortfall.missing.filter_map(wanted => near_miss(hierarchy, gift, wanted))
+      sentences.push(
+        "Request {at + 1} still needs {list(hierarchy, shortfall.missing, "and")}.{hints.join("")}"
+      )
+    }
+
+    for dislike in shortfall.barred_by {
+      sentences.push("Request {at + 1} rules out {describe_dislike(hierarchy, gift, dislike)}.")
+    }
   }
 
   sentences
@@ -105,6 +113,9 @@ fn describe_question(hierarchy: Hierarchy, question: Question) -> Text {
     :story_tag(doubt) => "The story's {describe_doubt(hierarchy, doubt)}."
     :request_tag(at, doubt) => "In request {at + 1}, the {describe_doubt(hierarchy, doubt)}."
     :unwanted_tag(doubt) => "The unwanted {describe_doubt(hierarchy, doubt)}."
+    :unwanted_in_request(at, doubt) => {
+      "In request {at + 1}, the unwanted {describe_doubt(hierarchy, doubt)}."
+    }
     :requested_and_unwanted(dislike) => {
       "The story has {quote(hierarchy.label(dislike))}, which is unwanted, but its request calls for it."
     }

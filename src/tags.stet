@@ -70,6 +70,7 @@ pub fn read_unwanted(hierarchy: Hierarchy, requests: [Tags], entries: [Text]) ->
   tags
 }
 
+pub fn Tags.is_empty(self) -> Bool { @meanings.is_empty() and @doubts.is_empty() }
 pub fn Tags.fandoms(self) -> List<Meaning> { @meanings.filter(meaning => meaning is :fandom(_)) }
 
 fn Tags.has_clear_setting(self) -> Bool {

@@ -16,7 +16,10 @@ spec fn clears_up(before: Tags, after: Tags) -> Bool {
 spec fn clears_up_wishes(before: Wishes, after: Wishes) -> Bool {
   clears_up(before.unwanted, after.unwanted)
     and after.requests.size == before.requests.size
-    and every at in 0..before.requests.size { clears_up(before.requests[at], after.requests[at]) }
+    and every at in 0..before.requests.size {
+      clears_up(before.requests[at].wanted, after.requests[at].wanted)
+        and clears_up(before.requests[at].unwanted, after.requests[at].unwanted)
+    }
 }
 
 // Unless the moderator is asked, the verdict stands whatever the unclear tags on the story, in the
@@ -54,8 +57,8 @@ pub proof fn no_verdict_is_a_guess(
 }
 
 // The proof covers the calls that return, so it supposes that of the search from each request too.
-spec fn can_be_followed(hierarchy: Hierarchy, requests: [Tags]) -> Bool {
-  every request in requests { hierarchy.implied_by(request.meanings) returns _ }
+spec fn can_be_followed(hierarchy: Hierarchy, requests: [Wish]) -> Bool {
+  every request in requests { hierarchy.implied_by(request.wanted.meanings) returns _ }
 }
 
 // Nothing that the story certainly had is lost, and nothing that it couldn't have becomes possible.
@@ -77,8 +80,8 @@ proof fn acceptance_stands(before: Contents, wishes: Wishes, after: Contents, cl
     is_free_of(after.certain, after.doubts, clearer.unwanted)
   }
 
-  claim if any request in wishes.requests { has_all_of(before.certain, request) } {
-    any request in clearer.requests { has_all_of(after.certain, request) }
+  claim if any request in wishes.requests { satisfies(before.certain, before.doubts, request) } {
+    any request in clearer.requests { satisfies(after.certain, after.doubts, request) }
   }
 }
 
@@ -91,8 +94,8 @@ proof fn faults_stand(
 ) {
   require grows_into(before, after), clears_up_wishes(wishes, clearer)
   require can_be_followed(hierarchy, wishes.requests), can_be_followed(hierarchy, clearer.requests)
-  claim if misses_every_request(before.certain, before.doubts, wishes.requests) {
-    misses_every_request(after.certain, after.doubts, clearer.requests)
+  claim if misses_every_request(hierarchy, before.certain, before.doubts, wishes.requests) {
+    misses_every_request(hierarchy, after.certain, after.doubts, clearer.requests)
   }
 
   claim if has_unasked_dislike(hierarchy, before.certain, before.doubts, wishes) {
@@ -100,15 +103,20 @@ proof fn faults_stand(
   }
 
   prove every at in 0..wishes.requests.size {
-    if wishes.requests[at].doubts.size == 0 {
-      clearer.requests[at].doubts.size == 0 and every meaning: Meaning {
-        if hierarchy.implied_by(clearer.requests[at].meanings).has(meaning) {
-          hierarchy.implied_by(wishes.requests[at].meanings).has(meaning)
+    if wishes.requests[at].wanted.doubts.size == 0 {
+      clearer.requests[at].wanted.doubts.size == 0 and every meaning: Meaning {
+        if hierarchy.implied_by(clearer.requests[at].wanted.meanings).has(meaning) {
+          hierarchy.implied_by(wishes.requests[at].wanted.meanings).has(meaning)
         }
       }
     }
   } by {
-    only_doubts_add(hierarchy, clearer.requests[at].meanings, [], wishes.requests[at].meanings)
+    only_doubts_add(
+      hierarchy,
+      clearer.requests[at].wanted.meanings,
+      [],
+      wishes.requests[at].wanted.meanings,
+    )
   }
 }
 
