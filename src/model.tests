@@ -37,10 +37,13 @@ data Sheet {
   tags: List<Tag>,
   has_unknown_show: Bool = false,
   has_unknown_tag: Bool = false,
+  unwanted: List<Tag> = [],  // a request's own list
+  has_unknown_dislike: Bool = false,
 }
 
 data SmallSheet { shows: Shows, tags: Few }
-type Requests = List<SmallSheet> where 1 <= it.size <= 3
+data SmallRequest { shows: Shows, tags: Few, dislikes: Dislikes }
+type Requests = List<SmallRequest> where 1 <= it.size <= 3
 
 data World {
   links: List<(Theme, Theme)>,  // The later theme is beneath the earlier, so there are no cycles.
@@ -75,7 +78,8 @@ fn picked<T: Copy>(items: [T], bits: u8) -> List<T> {
 }
 
 // Most generated gifts would be refused for their length or their shows. So each is also tried at
-// full length, and then with everything set in the same shows. So are dislikes of any kind.
+// full length, and then with everything set in the same shows. So are dislikes of any kind, in the
+// recipient's list, in the requests' lists and in both.
 fn World.gifts(self) -> List<Gift> {
   gift = Gift {
     story: Sheet {
@@ -89,6 +93,12 @@ fn World.gifts(self) -> List<Gift> {
 
   long = Gift { ..gift, is_short: false }
   picky = Gift { ..long, unwanted: long.story.tags_for(@other_dislikes) }
+  requests = @requests.map(request => Sheet {
+    shows: request.shows,
+    tags: request.tags,
+    unwanted: long.story.tags_for(request.dislikes),
+  })
+
   [
     gift,
     long,
@@ -97,6 +107,9 @@ fn World.gifts(self) -> List<Gift> {
     long.set_in([:here, :there]),
     picky,
     picky.set_in([:here]),
+    Gift { ..long, requests, unwanted: [] },
+    Gift { ..long, requests, unwanted: [] }.set_in([:there]),
+    Gift { ..picky, requests }.set_in([:here]),
   ]
 }
 
@@ -126,7 +139,7 @@ fn Gift.set_in(self, shows: List<Show>) -> Gift {
 }
 
 fn Gift.all_tags(self) -> List<Tag> {
-  @story.tags + @requests.flat_map(request => request.tags) + @unwanted
+  @story.tags + @requests.flat_map(request => request.tags + request.unwanted) + @unwanted
 }
 
 fn World.parents(self, theme: Theme) -> List<Theme> {
@@ -214,6 +227,15 @@ fn Gift.dislikes(self) -> Sheet {
   }
 }
 
+// A request's own list, which is read with that request's shows.
+fn Sheet.dislikes(self) -> Sheet {
+  Sheet {
+    shows: if @has_unknown_show { [] } else { @shows },
+    tags: @unwanted,
+    has_unknown_tag: @has_unknown_dislike,
+  }
+}
+
 fn Sheet.entries(self) -> List<Thing> { @tags.filter_map(tag => @understand(tag)) }
 
 fn World.excludes(self, dislike: Thing, sheet: Sheet) -> Bool {
@@ -240,9 +262,27 @@ fn World.certainly_passes(self, story: Sheet, list: Sheet) -> Bool {
     and (list.tags.is_empty() or not story.is_unclear())
 }
 
+fn World.is_barred(self, story: Sheet, request: Sheet) -> Bool {
+  not request.is_unclear() and request.dislikes().entries().any(dislike => {
+    @excludes(dislike, story) and not @excludes(dislike, request)
+  })
+}
+
+// Returns the position of the first request that the story fills, and whose list it passes.
+fn World.first_filled(self, gift: Gift) -> Size? {
+  gift.requests.find_where(request => {
+    not request.is_unclear()
+      and request.things().all(each => @has(gift.story, each))
+      and @certainly_passes(gift.story, request.dislikes())
+  })
+}
+
 fn World.expected_verdict(self, gift: Gift) -> Verdict {
   story = gift.story
-  in_reach = gift.requests.filter(request => request.things().all(each => @might_have(story, each)))
+  in_reach = gift.requests.filter(request => {
+    request.things().all(each => @might_have(story, each)) and not @is_barred(story, request)
+  })
+
   disliked = gift.dislikes().entries().filter(dislike => @excludes(dislike, story))
   is_excused = disliked.all(dislike => {
     in_reach.any(request => request.is_unclear() or @excludes(dislike, request))
@@ -250,10 +290,7 @@ fn World.expected_verdict(self, gift: Gift) -> Verdict {
 
   if gift.is_short or in_reach.is_empty() or not is_excused { return :revise }
 
-  is_filled = gift.requests.any(request => {
-    not request.is_unclear() and request.things().all(each => @has(story, each))
-  })
-
+  is_filled = @first_filled(gift) is not none
   if is_filled and @certainly_passes(story, gift.dislikes()) { :accept } else { :ask_moderator }
 }
 
@@ -294,8 +331,13 @@ fn unknown_if(is_wanted: Bool) -> List<Text> {
 fn Sheet.spell(self, style: Style) -> Request {
   Request {
     fandoms: @shows.map(show => spell_name(show.name, style)) + unknown_if(@has_unknown_show),
-    tags: @tags.map(tag => @spell_tag(tag, style)) + unknown_if(@has_unknown_tag),
+    tags: @spell_tags(style),
+    unwanted: @dislikes().spell_tags(style),
   }
+}
+
+fn Sheet.spell_tags(self, style: Style) -> List<Text> {
+  @tags.map(tag => @spell_tag(tag, style)) + unknown_if(@has_unknown_tag)
 }
 
 fn Sheet.spell_tag(self, tag: Tag, style: Style) -> Text {
@@ -363,7 +405,7 @@ fn World.review(self, gift: Gift, asked: Style = :plain, tagged: Style = :plain)
   recipient = Recipient {
     name: "Juniper",
     requests: gift.requests.map(request => request.spell(asked)),
-    unwanted: gift.dislikes().spell(asked).tags,
+    unwanted: gift.dislikes().spell_tags(asked),
   }
 
   Request { fandoms, tags, .. } = gift.story.spell(tagged)
@@ -382,11 +424,15 @@ test "the verdict is the model's" (world: World, asked: Style, tagged: Style) {
     review = world.review(gift, asked, tagged)
     expect review.verdict == world.expected_verdict(gift)
     if review.verdict is :ask_moderator { expect not review.questions_for_moderator.is_empty() }
+    if review.verdict is :accept and world.first_filled(gift) is some(at) {
+      expect review.note_for_writer.contains("request {at + 1}.")
+    }
   }
 }
 
 fn Gift.has_unclear_sign_up(self) -> Bool {
-  @dislikes().is_unclear() or @requests.any(request => request.is_unclear())
+  @dislikes().is_unclear()
+    or @requests.any(request => request.is_unclear() or request.dislikes().is_unclear())
 }
 
 test "synonyms, nicknames and the order of characters change nothing, not even a note" (
@@ -407,11 +453,12 @@ test "synonyms, nicknames and the order of characters change nothing, not even a
 // Unknown tags and shared names.
 
 // A list that an unknown tag can be in. Sheet 0 is the story, and the rest are the requests.
-type Place = shows(sheet: Size) | tags(sheet: Size) | dislikes
+type Place = shows(sheet: Size) | tags(sheet: Size) | own_dislikes(sheet: Size) | dislikes
 
 fn Gift.places(self) -> List<Place> {
   var places: List<Place> = [:dislikes]
   for sheet in 0..=@requests.size { places.append([:shows(sheet), :tags(sheet)]) }
+  for sheet in 1..=@requests.size { places.push(:own_dislikes(sheet)) }
   places
 }
 
@@ -424,6 +471,7 @@ fn Gift.with_unknown(take self, place: Place) -> Gift {
   match place {
     :shows(at) => gift.sheet(at).has_unknown_show = true
     :tags(at) => gift.sheet(at).has_unknown_tag = true
+    :own_dislikes(at) => gift.sheet(at).has_unknown_dislike = true
     :dislikes => gift.has_unknown_dislike = true
   }
 
@@ -443,6 +491,11 @@ fn Gift.with_each_meaning(self, place: Place, other: Tag) -> List<Gift> {
     :tags(at) => likely.map(tag => {
       var gift = copy self
       gift.sheet(at).tags.push(tag)
+      gift
+    })
+    :own_dislikes(at) => likely.map(tag => {
+      var gift = copy self
+      gift.sheet(at).unwanted.push(tag)
       gift
     })
     :dislikes => likely.map(tag => Gift { ..self, unwanted: @unwanted + [tag] })
@@ -479,7 +532,7 @@ test "the verdict is the model's, with unknown tags in any one or two places" (
   }
 }
 
-// The next two tests don't depend on the model's verdict, which could share a mistake with the
+// The next three tests don't depend on the model's verdict, which could share a mistake with the
 // code.
 
 test "accept and revise stand, whatever an unknown tag turns out to mean" (
@@ -509,6 +562,32 @@ test "accept and revise stand, whoever a shared name turns out to mean" (world: 
     unwanted = gift.dislikes().clarified().tags
     expect world.review(Gift { ..gift, unwanted }).verdict == before
     expect world.review(Gift { ..gift, story, requests, unwanted }).verdict == before
+    listed = gift.requests.map(request => Sheet {
+      ..request,
+      unwanted: request.dislikes().clarified().tags,
+    })
+
+    expect world.review(Gift { ..gift, requests: listed }).verdict == before
+  }
+}
+
+test "a story is accepted exactly when one request would take it, without the others' lists" (
+  world: World,
+) {
+  for gift in world.gifts() {
+    is_accepted = world.review(gift).verdict is :accept
+    expect is_accepted == gift.requests.any(request => {
+      // An unknown tag keeps the others from being filled, while their shows still settle names.
+      requests = gift.requests.map(other => {
+        if other == request {
+          other
+        } else {
+          Sheet { ..other, unwanted: [], has_unknown_tag: true }
+        }
+      })
+
+      world.review(Gift { ..gift, requests }).verdict is :accept
+    })
   }
 }
 
