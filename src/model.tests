@@ -28,7 +28,8 @@ type Shows = List<Show> where it.size <= 2
 type Themes = List<Theme> where it.size <= 2
 
 // A dislike that's drawn freely seldom meets the story, so most are made from one of its tags.
-type Dislike = free(Tag) | whole_tag(u8) | part_of_tag(u8)
+type Dislike = free(Tag) | from_story(u8, Twist)
+type Twist = unchanged | without_first | other_bond | first_twice
 type Dislikes = List<Dislike> where it.size <= 2
 
 // The tags of a story or a request.
@@ -116,8 +117,7 @@ fn World.gifts(self) -> List<Gift> {
 fn Sheet.tags_for(self, dislikes: [Dislike]) -> List<Tag> {
   dislikes.filter_map(dislike => match dislike {
     :free(tag) => some(tag)
-    :whole_tag(at) => @pick_tag(at)
-    :part_of_tag(at) => @pick_tag(at).map(tag => tag.without_first_person())
+    :from_story(at, twist) => @pick_tag(at).map(tag => tag.twisted(twist))
   })
 }
 
@@ -125,9 +125,15 @@ fn Sheet.pick_tag(self, at: u8) -> Tag? {
   if @tags.is_empty() { none } else { @tags[Int(at) % @tags.size] }
 }
 
-fn Tag.without_first_person(self) -> Tag {
+fn Tag.twisted(self, twist: Twist) -> Tag {
   :relationship(bond, group) = self else return self
-  if group is [_, other] { :person(other) } else { :relationship(bond, copy group[1..]) }
+  match twist {
+    :unchanged => self
+    :without_first if group is [_, other] => :person(other)
+    :without_first => :relationship(bond, copy group[1..])
+    :other_bond => :relationship(if bond is :romance { :friendship } else { :romance }, group)
+    :first_twice => :relationship(bond, [group[0], group[0]])
+  }
 }
 
 fn Gift.set_in(self, shows: List<Show>) -> Gift {
@@ -426,6 +432,27 @@ test "the verdict is the model's" (world: World, asked: Style, tagged: Style) {
     if review.verdict is :ask_moderator { expect not review.questions_for_moderator.is_empty() }
     if review.verdict is :accept and world.first_filled(gift) is some(at) {
       expect review.note_for_writer.contains("request {at + 1}.")
+    }
+  }
+}
+
+// Whole worlds seldom have both a near miss and nothing else wrong, so this has little else.
+test "the verdict is the model's for a dislike that's close to the story's relationship" (
+  world: World,
+  bond: Bond,
+  group: Group,
+) {
+  tag = Tag.relationship(bond, group)
+  story = Sheet { shows: [:here], tags: [tag] }
+  for twist in Twist.all {
+    unwanted: List<Tag> = [tag.twisted(twist)]
+    request = Sheet { shows: [:here], tags: [] }
+    others = world.requests.map(other => Sheet { shows: other.shows, tags: other.tags })
+    for gift in [
+      Gift { story, requests: [request] + others, unwanted, is_short: false },
+      Gift { story, requests: [Sheet { ..request, unwanted }], unwanted: [], is_short: false },
+    ] {
+      expect world.review(gift).verdict == world.expected_verdict(gift)
     }
   }
 }
