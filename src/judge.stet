@@ -139,6 +139,13 @@ fn Findings.check_unwanted(edit self, hierarchy: Hierarchy, wishes: Wishes, cont
 
 // Asks about the list of each request that the story might fill.
 fn Findings.ask_about_lists(edit self, hierarchy: Hierarchy, requests: [Wish], contents: Contents) {
+  claim (@questions.size > 0)
+    == (old @questions.size > 0 or any request in requests {
+      contents.might_fill(hierarchy, request)
+        and (request.unwanted.doubts.size > 0
+          or any dislike in request.unwanted.meanings { is_hit(dislike, contents.certain) })
+    })
+
   for at, request in requests {
     if not contents.might_fill(hierarchy, request) { continue }
     for dislike in request.unwanted.meanings {
