@@ -83,6 +83,16 @@ pub fn Exchange.new(setup: Setup) -> Exchange fails Error {
 }
 
 fn read_wishes(known: Hierarchy, recipient: Recipient) -> Wishes {
+  claim result.requests.size == recipient.requests.size
+  claim every at, request in recipient.requests {
+    wanted = tags.read(known, request.fandoms, request.tags)
+    result.requests[at].wanted == wanted
+      and result.requests[at].unwanted == tags.read_unwanted(known, [wanted], request.unwanted)
+  }
+
+  claim result.unwanted
+    == tags.read_unwanted(known, result.requests.map(request => request.wanted), recipient.unwanted)
+
   requests = recipient.requests.map(request => read_wish(known, request))
   wanted = requests.map(request => request.wanted)
   Wishes { requests, unwanted: tags.read_unwanted(known, wanted, recipient.unwanted) }

@@ -80,8 +80,8 @@ proof fn accepted_by_the_sign_up(
   claim checker.wishes.get(names.key(story.recipient)) is some(wished)
     and judge.is_free_of(present, tagged.doubts, wished.unwanted)
   claim any request in recipient.requests {
-    tags.read(known, request.fandoms, request.tags) returns _
-      and judge.has_all_of(present, tags.read(known, request.fandoms, request.tags))
+    read_wish(known, request) returns _
+      and judge.satisfies(present, tagged.doubts, read_wish(known, request))
   }
 
   if checker.wishes.get(names.key(story.recipient)) is some(wishes) {
@@ -89,9 +89,8 @@ proof fn accepted_by_the_sign_up(
     findings =
       judge.examine(known, checker.min_words, wishes, Gift { words: story.words, tags: tagged })
     if findings.accepted_for() is some(at) {
-      prove judge.has_all_of(present, wishes.requests[at].wanted)
-      prove wishes.requests[at].wanted
-        == tags.read(known, recipient.requests[at].fandoms, recipient.requests[at].tags)
+      prove judge.satisfies(present, tagged.doubts, wishes.requests[at])
+      prove wishes.requests[at] == read_wish(known, recipient.requests[at])
     }
   }
 }
@@ -163,7 +162,17 @@ spec fn meets(known: Hierarchy, present: Set<Meaning>, request: Request) -> Bool
     }
 }
 
-// A story that I'm given is long enough, and has all that I typed in one and the same request.
+// Whether each entry can mean something that excludes nothing on the story.
+spec fn avoids(known: Hierarchy, present: Set<Meaning>, entries: [Text]) -> Bool {
+  every typed in entries {
+    names.is_blank(typed) or any dislike: Meaning {
+      tags.can_mean(known, typed, dislike) and not judge.is_hit(dislike, present)
+    }
+  }
+}
+
+// A story that I'm given is long enough, and has all that I typed in one and the same request. It
+// avoids all that I typed in that request's list, and in my own.
 pub proof fn one_whole_request_is_met(setup: Setup, recipient: Recipient, story: Story) {
   require setup.recipients.has(recipient), is_for(story, recipient)
   claim if Exchange(setup) returns checker
@@ -172,7 +181,10 @@ pub proof fn one_whole_request_is_met(setup: Setup, recipient: Recipient, story:
     known = checker.hierarchy
     present = known.implied_by(tags.read(known, story.fandoms, story.tags).meanings)
     story.words >= setup.min_words
-      and any request in recipient.requests { meets(known, present, request) }
+      and avoids(known, present, recipient.unwanted)
+      and any request in recipient.requests {
+        meets(known, present, request) and avoids(known, present, request.unwanted)
+      }
   }
 
   if Exchange(setup) returns checker
@@ -180,12 +192,30 @@ pub proof fn one_whole_request_is_met(setup: Setup, recipient: Recipient, story:
       and review.verdict is :accept {
     known = checker.hierarchy
     accepted_by_the_sign_up(checker, setup.recipients, recipient, story)
-    present = known.implied_by(tags.read(known, story.fandoms, story.tags).meanings)
+    tagged = tags.read(known, story.fandoms, story.tags)
+    present = known.implied_by(tagged.meanings)
+    if checker.wishes.get(names.key(story.recipient)) is some(wishes) {
+      wanted = wishes.requests.map(request => request.wanted)
+      a_list_is_avoided(known, wanted, recipient.unwanted, present, tagged.doubts)
+    }
+
     prove every request in recipient.requests {
-      if tags.read(known, request.fandoms, request.tags) returns _
-          and judge.has_all_of(present, tags.read(known, request.fandoms, request.tags)) {
-        meets(known, present, request)
+      if read_wish(known, request) returns _
+          and judge.satisfies(present, tagged.doubts, read_wish(known, request)) {
+        meets(known, present, request) and avoids(known, present, request.unwanted)
       }
     }
   }
+}
+
+proof fn a_list_is_avoided(
+  known: Hierarchy,
+  requests: [tags.Tags],
+  entries: [Text],
+  present: Set<Meaning>,
+  story_doubts: [tags.Doubt],
+) {
+  require tags.read_unwanted(known, requests, entries) returns _
+  require judge.is_free_of(present, story_doubts, tags.read_unwanted(known, requests, entries))
+  claim avoids(known, present, entries)
 }

@@ -2,7 +2,7 @@
 part proofs/judge
 
 import ./hierarchy { Hierarchy }
-import ./meaning { Meaning }
+import ./meaning { Character, Meaning, Relationship }
 import ./tags { Doubt, Tags }
 
 pub data Gift { words: Size, tags: Tags }
@@ -312,6 +312,14 @@ spec fn leads_up(hierarchy: Hierarchy, chain: [Meaning]) -> Bool {
   chain.size > 0 and every i in 1..chain.size { hierarchy.implies(chain[i - 1], chain[i]) }
 }
 
+// Whether the story is accepted, though this is on the recipient's list or on that request's.
+spec fn is_accepted_despite(findings: Findings, wishes: Wishes, dislike: Meaning) -> Bool {
+  findings.accepted_for() is some(at)
+    and at < wishes.requests.size
+    and (wishes.unwanted.meanings.has(dislike)
+      or wishes.requests[at].unwanted.meanings.has(dislike))
+}
+
 // However many levels lie between a story's tag and an unwanted theme, the story isn't accepted.
 pub proof fn nothing_beneath_an_unwanted_theme_is_accepted(
   hierarchy: Hierarchy,
@@ -320,12 +328,72 @@ pub proof fn nothing_beneath_an_unwanted_theme_is_accepted(
   gift: Gift,
   chain: [Meaning],
 ) {
-  require leads_up(hierarchy, chain)
-  require gift.tags.meanings.has(chain[0]), wishes.unwanted.meanings.has(chain[chain.size - 1])
-  claim examine(hierarchy, min_words, wishes, gift).verdict() is not :accept
+  require leads_up(hierarchy, chain), gift.tags.meanings.has(chain[0])
 
-  present = hierarchy.implied_by(gift.tags.meanings)
-  prove every i in 0..chain.size { present.has(chain[i]) }
+  spec dislike = chain[chain.size - 1]
+  claim if wishes.unwanted.meanings.has(dislike) {
+    examine(hierarchy, min_words, wishes, gift).verdict() is not :accept
+  }
+
+  claim not is_accepted_despite(examine(hierarchy, min_words, wishes, gift), wishes, dislike)
+
+  if hierarchy.implied_by(gift.tags.meanings) returns present {
+    prove every i in 0..chain.size { present.has(chain[i]) }
+  }
+}
+
+// An unwanted character isn't given, alone or in any relationship.
+pub proof fn no_unwanted_character_is_accepted(
+  hierarchy: Hierarchy,
+  min_words: Size,
+  wishes: Wishes,
+  gift: Gift,
+  person: Character,
+) {
+  require any tag in gift.tags.meanings {
+    tag == :character(person) or (tag is :relationship(tagged) and tagged.members.has(person))
+  }
+
+  claim not is_accepted_despite(
+    examine(hierarchy, min_words, wishes, gift),
+    wishes,
+    :character(person),
+  )
+}
+
+// An unwanted relationship isn't given, whoever else is added to it.
+pub proof fn no_unwanted_relationship_is_accepted(
+  hierarchy: Hierarchy,
+  min_words: Size,
+  wishes: Wishes,
+  gift: Gift,
+  unwanted: Relationship,
+  tagged: Relationship,
+  added: [Character],
+) {
+  require gift.tags.meanings.has(:relationship(tagged)), tagged.bond == unwanted.bond
+  require is_permutation(tagged.members, unwanted.members + added)
+  claim not is_accepted_despite(
+    examine(hierarchy, min_words, wishes, gift),
+    wishes,
+    :relationship(unwanted),
+  )
+}
+
+// If a story is accepted for one request, it's still accepted whatever the other requests rule out.
+pub proof fn a_list_binds_only_its_own_request(
+  hierarchy: Hierarchy,
+  min_words: Size,
+  wishes: Wishes,
+  gift: Gift,
+  at: Size,
+  changed: Wishes,
+) {
+  require at < wishes.requests.size, changed.requests.has(wishes.requests[at])
+  require changed.unwanted == wishes.unwanted
+  claim if examine(hierarchy, min_words, wishes, gift).accepted_for() == at {
+    examine(hierarchy, min_words, changed, gift).verdict() is :accept
+  }
 }
 
 // Nothing stands in for a requested relationship or fandom. The story has to be tagged with it.
