@@ -11,6 +11,7 @@
     - It has to fill one whole request. Any of these will do.
     - Request 1 still needs “Mira Holt & Sam Reyes”. “Mira Holt/Sam Reyes” is a romance, not a friendship.
     - Request 2 still needs “Baking”.
+    - Request 2 rules out “Mira Holt/Sam Reyes”.
 
 3. Juniper for Wren: ask the moderator
   To the writer:

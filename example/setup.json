@@ -27,13 +27,13 @@
     {
       "name": "Juniper",
       "requests": [{"fandoms": ["Harbor Lights"], "tags": ["Sam/Mira/Jo", "Fluff"]}],
-      "unwanted": ["Character Death"]
+      "unwanted": ["Character Death", "Vega", "Sam & Jo"]
     },
     {
       "name": "Quill",
       "requests": [
         {"fandoms": ["Harbor Lights"], "tags": ["Sam & Mira", "Hurt/Comfort"]},
-        {"fandoms": ["Harbor Lights"], "tags": ["Jo", "Baking"]}
+        {"fandoms": ["Harbor Lights"], "tags": ["Jo", "Baking"], "unwanted": ["Sam/Mira"]}
       ],
       "unwanted": ["Character Death"]
     },

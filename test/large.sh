@@ -1,6 +1,7 @@
 #!/bin/sh
 # Checks an exchange that's larger than any real one: 2,000 fandoms that each have a Sam, 40,000
-# other characters, 50,000 themes in chains 100 deep, and 9,000 stories.
+# other characters, 50,000 themes in chains 100 deep, and 9,000 stories. Each recipient and each
+# request rules out some people too.
 set -eu
 
 awk 'BEGIN {
@@ -19,10 +20,12 @@ awk 'BEGIN {
   }
   printf "]}, \"recipients\": ["
   for (r = 0; r < 9000; r++) {
-    printf "%s{\"name\": \"Member %d\", \"unwanted\": [\"Theme 100\"], \"requests\": [", r ? "," : "", r
+    printf "%s{\"name\": \"Member %d\", ", r ? "," : "", r
+    printf "\"unwanted\": [\"Theme 100\", \"Person %d-1\"], \"requests\": [", r % 2000
     for (q = 0; q < 3; q++) {
       f = (r + q) % 2000
       printf "%s{\"fandoms\": [\"Show %d\"], ", q ? "," : "", f
+      printf "\"unwanted\": [\"Sam/Person %d-2\", \"Sam & Person %d-0\"], ", f, f
       printf "\"tags\": [\"Sam/Person %d-0\", \"Theme 0\"]}", f
     }
     print "]}"

@@ -12,11 +12,12 @@ import fans/exchange { Definitions, Exchange, Recipient, Request, Setup, Story, 
 
 fn main() {
   themes: List<ThemeEntry> = [
+    ThemeEntry { name: "Clowns" },
     ThemeEntry { name: "Character Death" },
     ThemeEntry { name: "Drowning", broader: ["Character Death"] },
   ]
 
-  requests: List<Request> = [Request { fandoms: [] }]
+  requests: List<Request> = [Request { fandoms: [], unwanted: ["Clowns"] }]
   checker = Exchange(Setup {
     min_words: 1000,
     hierarchy: Definitions { themes },
@@ -25,8 +26,9 @@ fn main() {
 
   story = Story { writer: "Quill", recipient: "Juniper", words: 2400, fandoms: [], tags: [] }
   drowning = Story { ..story, tags: ["Drowning"] }
-  Console.print("{checker.check(story).verdict} {checker.check(drowning).verdict}")
+  clowns = Story { ..story, tags: ["Clowns"] }
+  Console.print([story, drowning, clowns].map(each => checker.check(each).verdict.name).join(" "))
 }
 END
 
-test "$(stet run src/main.stet)" = "accept revise"
+test "$(stet run src/main.stet)" = "accept revise revise"
