@@ -1,11 +1,12 @@
 # Story Exchange Gift Check
 
-Checks a gift story against its recipient's requests and unwanted themes. Each story gets a verdict
-and a private note for its writer:
+Checks a gift story against its recipient's requests and dislikes. Each story gets a verdict and a
+private note for its writer:
 
 - **accept** if it's long enough, fills one whole request and has nothing unwanted. Only then is
   there a message for the recipient, which never names the writer.
-- **revise** if it's too short, has an unwanted theme, or can't fill any request.
+- **revise** if it's too short, has something that its recipient doesn't want, or can't fill any
+  request. It can't fill one whose own list rules it out.
 - **ask the moderator** if the answer might depend on an unknown or ambiguous tag, or on a problem
   in the sign-up.
 
@@ -36,12 +37,13 @@ field. Those marked ? may be left out, and any other field is refused.
 | A character | `name`, `synonyms`? |
 | A relationship, if it has nicknames | `name`, `synonyms` |
 | A theme | `name`, `synonyms`?, `broader`? |
-| A recipient | `name`, `requests`, `unwanted` (themes) |
-| A request | `fandoms`, `tags`? |
+| A recipient | `name`, `requests`, `unwanted` |
+| A request | `fandoms`, `tags`?, `unwanted`? |
 | A story | `writer`, `recipient`, `words`, `fandoms`, `tags` |
 
-`tags` mixes characters, relationships and themes. A story fills a request if it has all of that
-request's fandoms and tags.
+`tags` and `unwanted` mix characters, relationships and themes. A story fills a request if it has
+all of that request's fandoms and tags. A recipient's `unwanted` binds every story for them, and a
+request's binds that request alone, on top of it.
 
 - A theme counts as every theme above it, so "Baking" fills a request for "Fluff", and "Drowning" is
   excluded by "Character Death".
@@ -49,8 +51,12 @@ request's fandoms and tags.
   Only the same bond between exactly the same people fills a request for one.
 - A relationship counts as each of its characters. It also counts as the theme "Romance" or
   "Friendship", if the hierarchy has that as a name or a synonym.
-- A shared name means the character from the story's or the request's own fandoms. If that doesn't
-  settle it, write `Sam (Starfall)`. Listing `Sam/Mira` as one pair's nickname doesn't change that.
+- An unwanted character excludes a story that has them, alone or in any relationship.
+- An unwanted `Sam/Mira` excludes itself and `Jo/Mira/Sam`. It doesn't exclude `Sam & Mira`, the two
+  tagged separately, or `Sam/Jo` beside `Mira/Jo`.
+- A shared name means the character from the story's or the request's own fandoms, or in a
+  recipient's list, from those of all their requests. If that doesn't settle it, write
+  `Sam (Starfall)`. Listing `Sam/Mira` as one pair's nickname doesn't change that.
 
 ## The library
 
@@ -83,36 +89,43 @@ fn main() {
 
 From the setup and the story as they were typed:
 
-- A story isn't accepted if one of its `tags` is a theme that its recipient doesn't want, or one
-  that the moderator put any number of levels beneath it, whichever names or synonyms were used.
+- A story isn't accepted if one of its `tags` is a theme on its recipient's own list, or one that
+  the moderator put any number of levels beneath it, whichever names or synonyms were used.
 - An accepted story is long enough, and has something that each fandom and tag of one and the same
-  request can mean.
+  request can mean. Each entry in that request's list and in the recipient's can mean something that
+  excludes nothing on the story.
 - The loaded hierarchy has exactly the moderator's themes, with their spellings and `broader` links.
   A romance or a friendship counts as the theme of that name.
 - A fandom, a tag or a dislike that isn't blank is never dropped. It's either read as something that
   it can mean, or marked as unclear. Nothing is read that wasn't typed.
 - A tag that joins characters' names is never read as a relationship of another bond or size, with
   someone whom it doesn't name or without someone whom it does, whatever nicknames are listed.
-- If those characters are all in the story's or the request's own fandoms, the tag is read as a
-  relationship between characters of those names, or marked as unclear. No theme or character with
-  the same spelling hides it.
+- If it's one of a story's or a request's `tags`, and those characters are all in its own fandoms,
+  it's read as a relationship between characters of those names, or marked as unclear. No theme or
+  character with the same spelling hides it.
 - There's a message for the recipient exactly when the story is accepted.
 
 Given the tags as they were read, a story for someone else in the exchange is:
 
-- **accepted** exactly when it's long enough, has all of one request, and has no unwanted theme, and
-  no unclear tag is in that request, among the unwanted themes, or (if anything is unwanted) on the
-  story.
-- **sent back to revise** exactly when it's too short, or there are requests and it couldn't fill
-  any whatever its unclear tags mean, or it has an unwanted theme that no request within its reach
-  might call for.
+- **accepted** exactly when it's long enough, certainly passes the recipient's list, and has all of
+  a request that has no unclear fandom or tag and whose own list it certainly passes. It's accepted
+  for the first of those. It certainly passes a list if that excludes nothing on it, no entry is
+  unclear, and (if there's any entry) no tag on the story is.
+- **sent back to revise** exactly when it's too short, or there are requests and none is within its
+  reach, or the recipient's list excludes something on it that no request within its reach might
+  call for. A request is out of reach if the story couldn't fill it whatever its unclear tags mean,
+  or if an entry that the request couldn't be calling for excludes something on the story.
 - **sent to the moderator** otherwise, and then there's at least one question.
 
 Any other story goes to the moderator too. Also given the tags as they were read:
 
+- No tag on an accepted story is excluded by the recipient's list, or by that of the request it's
+  accepted for. That covers a theme at any depth, a character alone or in a relationship, and a
+  relationship with anyone added.
+- A story that's accepted for one request is still accepted whatever the other requests rule out.
 - An accept or a revise stays the same whatever the unclear tags turn out to mean, on the story, in
-  the requests or among the dislikes. That supposes that an unclear fandom turns out to be a fandom,
-  and that no other tag does.
+  the requests or in any list of dislikes. That supposes that an unclear fandom turns out to be a
+  fandom, that no other tag does, and that the clear tags keep their meanings.
 - A requested relationship or fandom is only filled by a tag for that very one.
 - Two relationships are the same exactly when they have the same bond and the same characters, in
   any order.
@@ -132,12 +145,14 @@ the check, and tested that a wording without the name is always found.
   characters changes nothing.
 - Which setups are refused, such as one whose nickname names other people.
 - That a clear tag is read without a question, and which character or relationship a shared name
-  means.
+  means, including which fandoms settle a dislike.
+- That a theme or a character with the same spelling doesn't hide an unwanted relationship.
 - That a story tagged with a romance is refused for someone who doesn't want "Romance". Each step is
   proved for characters from the story's own fandoms, but not the steps together.
 - The notes, the questions' wording, reading the files and printing the report.
 
 src/model.tests compares the verdicts with a plain model on generated exchanges. They have
-crossovers, shared names, nicknames, "Romance" and "Friendship" themes, and unknown tags in every
-list. It also checks that an accept or a revise stands once an unknown tag or a shared name is typed
-clearly. test/large.sh checks 9,000 stories against 90,000 tags, which takes about a second.
+crossovers, shared names, nicknames, "Romance" and "Friendship" themes, dislikes of every kind in
+both kinds of list, and unknown tags in every list. It also checks that an accept or a revise stands
+once an unknown tag or a shared name is typed clearly. test/large.sh checks 9,000 stories against
+90,000 tags, which takes about a second.
