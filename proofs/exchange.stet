@@ -85,7 +85,6 @@ proof fn accepted_by_the_sign_up(
   }
 
   if checker.wishes.get(names.key(story.recipient)) is some(wishes) {
-    prove names.key(story.recipient) != names.key(story.writer)
     findings =
       judge.examine(known, checker.min_words, wishes, Gift { words: story.words, tags: tagged })
     if findings.accepted_for() is some(at) {

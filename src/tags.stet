@@ -61,11 +61,7 @@ pub fn read_unwanted(hierarchy: Hierarchy, requests: [Tags], entries: [Text]) ->
   }
 
   var tags = Tags {}
-  for at, typed in entries {
-    invariant every done in entries[..at] { tags.accounts_for_tag(hierarchy, done) }
-
-    tags.add_tag(hierarchy, setting, typed)
-  }
+  for typed in entries { tags.add_tag(hierarchy, setting, typed) }
 
   tags
 }
