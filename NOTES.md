@@ -1,8 +1,11 @@
 # Notes
 
 ## Open questions about the spec
-- **Does an unwanted "Sam/Sam" exclude "Jo/Mira/Sam"?** The trio is larger, and has the only person
-  whom the dislike names. Here someone who's named twice has to be there twice, so it doesn't.
+- **What should happen to a title that has the writer's name in it?** The message is meant to give
+  the title, but rule 5 comes first, so here it leaves the title out. That goes even for a name
+  within a word, so a writer called Ash loses "Crash Landing". Nobody is told, because of rule 9.
+- **Should a title that only hints at its writer be held back too?** Only the whole name in `writer`
+  is looked for, so "Quill's Tale" is passed on for a writer called Quill Feather.
 
 ## Rules that must always hold
 1. I'm never given a story with a tag that my own list excludes, or that the list of the request
@@ -19,6 +22,9 @@
    turn out to mean.
 7. A story that's long enough, fills a request and has nothing unwanted or unclear is accepted.
 8. What I rule out for one request never stops a story from being accepted for another.
+9. A title never changes a verdict, a writer's note or a moderator's question.
+10. A story with no title, or a blank one, gets exactly the answer that it got before there were
+    titles.
 
 ## Other rules
 - Tags and members' names are compared without regard to case, extra spaces, invisible characters or
@@ -38,7 +44,8 @@
   names are known, and is otherwise unclear. A character called "Jekyll/Hyde" needs a synonym to be
   in a relationship.
 - A character may appear twice in a relationship, so "Sam/Sam/Jo" isn't "Sam/Jo". An unwanted
-  "Sam/Sam" only excludes a romance that has Sam at least twice.
+  "Sam/Sam" only excludes a romance that has Sam at least twice, so it doesn't exclude
+  "Jo/Mira/Sam".
 - A nickname doesn't settle a shared name if the other character is in the story's fandoms. With two
   Holts in a fandom, "Sam/Holt" is unclear even if it's listed.
 - An unsettled shared name is treated like an unknown tag, even if each of its meanings would give
@@ -76,10 +83,13 @@
 - A story goes to the moderator if its recipient is unknown or is its own writer. So does an
   otherwise sound one whose recipient has no requests.
 - Each story is checked alone. Nothing looks for a member who has no gift, or has two.
-- A recipient's message is only made for an accepted gift. It gives the story's length and the
-  request's fandoms, and holds no dislike and nothing that the writer typed. If the writer's name
-  happens to be in that, even within a word, it's "You have a gift!", or failing that "🎁". The
-  wording may depend on the writer in this way, though that can hint at who they are.
+- A recipient's message is only made for an accepted gift. It gives the story's title, its length
+  and the request's fandoms, and holds nothing from a list of dislikes and nothing else that the
+  writer typed. If the writer's name happens to be in that, even within a word, it's the message
+  without the title, or failing that "You have a gift!", or failing that "🎁". The wording may
+  depend on the writer in this way, though that can hint at who they are.
+- A title of nothing but spaces and invisible characters is blank, and invisible characters alone
+  don't make a word in one. A `null` title isn't text, so it's refused.
 - A setup is refused if a recipient is listed twice, a theme is beneath itself, a broader theme or a
   listed relationship is unclear, or a nickname reads as a relationship of another bond or size, or
   between other people. A nickname reads as a relationship if all of its parts are characters'
