@@ -79,6 +79,7 @@ test "an unwanted character, and a pairing with someone twice" {
   expect sign_up.review(["Mira & Jo"])
     == sent_back([take_out("“Jo”, which includes “Jo & Mira Holt”")])
   expect sign_up.review(["Sam/Mira"]) == accepted(1)
+  expect SignUp { ..sign_up, unwanted: ["Sam/Sam"] }.review(["Jo/Mira/Sam"]) == accepted(1)
   expect sign_up.review(["Sam/Mira/Sam"]) == sent_back([
     take_out("“Sam Reyes/Sam Reyes”, which includes “Mira Holt/Sam Reyes/Sam Reyes”"),
   ])
