@@ -34,7 +34,15 @@ pub data Recipient { name: Name, requests: List<Request>, unwanted: List<Text> }
 // alone, on top of the recipient's list.
 pub data Request { fandoms: List<Text>, tags: List<Text> = [], unwanted: List<Text> = [] }
 
-pub data Story { writer: Name, recipient: Text, words: Size, fandoms: List<Text>, tags: List<Text> }
+// `title` is only for the recipient's message. A blank one is the same as none.
+pub data Story {
+  writer: Name,
+  recipient: Text,
+  words: Size,
+  fandoms: List<Text>,
+  tags: List<Text>,
+  title: Text? = none,
+}
 
 // Only `message_for_recipient` may be shown to the recipient. It's none unless the gift is
 // accepted.
@@ -46,7 +54,7 @@ pub data Review {
 }
 
 pub Setup is Json
-pub Story is Json
+pub Story is Json { null_is_none = false }
 pub Review is Json
 
 // A mistake in the setup, which the moderator has to mend before any story can be checked.
@@ -145,7 +153,7 @@ pub fn Exchange.check(self, story: Story) -> Review {
 
 fn Exchange.announce(self, request: tags.Tags, story: Story) -> Text {
   fandoms = request.fandoms().map(fandom => @hierarchy.label(fandom))
-  announcement.write(fandoms, story.words, story.writer)
+  announcement.write(fandoms, story.words, story.writer, story.title)
 }
 
 fn misaddressed(problem: Str) -> Review {

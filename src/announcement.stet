@@ -1,17 +1,28 @@
 // The message that tells a recipient about their gift. It's built from their own request and the
-// story's length, so nothing that the writer typed can get into it.
+// story's length and title, so the title is all that the writer typed that can get into it.
+import unicode
 import ./names { Name }
 import ./notes
 
-// The writer's name is only used to avoid a coincidence, such as a pen name that's part of the
-// fandom's name.
-pub fn write(fandoms: [Text], words: Size, writer: Name) -> Text {
-  var full = "Your gift is ready: a story of {notes.word_count(words)}"
-  if not fandoms.is_empty() { full.add(", set in {fandoms.join(" and ")}") }
+// The writer's name is only used to keep it out, as when it's in the title, or is a pen name that's
+// part of the fandom's name.
+pub fn write(fandoms: [Text], words: Size, writer: Name, title: Text? = none) -> Text {
+  var story = "a story of {notes.word_count(words)}"
+  if not fandoms.is_empty() { story.add(", set in {fandoms.join(" and ")}") }
 
-  wordings: List<Text> = ["{full}.", "You have a gift!", "🎁"]
+  if title is some(typed) and not names.is_blank(typed) {
+    titled = "Your gift is ready: “{tidy_title(typed)}”, {story}."
+    if not mentions(titled, writer) { return titled }
+  }
+
+  wordings: List<Text> = ["Your gift is ready: {story}.", "You have a gift!", "🎁"]
   wordings.first_where(wording => not mentions(wording, writer))
     else panic("no name is in both of the last two wordings, which share no character")
+}
+
+// Unlike `names.tidy`, this drops a word that's all invisible, which would show as an extra space.
+fn tidy_title(typed: Str) -> Text {
+  unicode.words(typed).filter(word => not names.is_blank(word)).join(" ")
 }
 
 // Even part of a longer word counts, since many scripts put no spaces between words.
