@@ -1,8 +1,10 @@
 // Compares the whole library, from typed tags to the verdict, with a plain model of the spec. The
 // world is tiny, so that generated requests and stories often overlap.
+import unicode
 import ../exchange { Exchange, Recipient, Request, Review, Setup, Story }
 import ./hierarchy { CharacterEntry, Definitions, FandomEntry, RelationshipEntry, ThemeEntry }
 import ./judge { Verdict }
+import ./names
 
 type Theme = angst | grief | loss | peril
 type Show = here | there | moon
@@ -67,6 +69,7 @@ data Gift {
   unwanted: List<Tag>,
   is_short: Bool,
   has_unknown_dislike: Bool = false,
+  title: Text? = none,
 }
 
 fn picked<T: Copy>(items: [T], bits: u8) -> List<T> {
@@ -422,6 +425,7 @@ fn World.review(self, gift: Gift, asked: Style = :plain, tagged: Style = :plain)
     words: if gift.is_short { 99 } else { 100 },
     fandoms,
     tags,
+    title: gift.title,
   })
 }
 
@@ -473,6 +477,48 @@ test "synonyms, nicknames and the order of characters change nothing, not even a
       or (asked is :synonyms and gift.has_unclear_sign_up())
     if not quotes_a_synonym {
       expect world.review(gift, asked, tagged) == world.review(gift)
+    }
+  }
+}
+
+// Spaces out the words that show, a character at a time.
+fn on_one_line(title: Str) -> Text {
+  var line = "", word = "", shows = false
+  for c in "{title} ".chars {
+    if not c.is_space() {
+      word.push_char(c)
+      shows = shows or not unicode.is_default_ignorable(c)
+      continue
+    }
+
+    if shows {
+      line.add(if line.is_empty() { word } else { " {word}" })
+    }
+
+    word = ""
+    shows = false
+  }
+
+  line
+}
+
+test "a title changes nothing but the recipient's message, even if it reads like a tag" (
+  world: World,
+  typed: Text,
+) {
+  for gift in world.gifts() {
+    untitled = world.review(gift)
+    for title in [typed]
+        + gift.dislikes().spell_tags(:plain)
+        + gift.requests[0].spell_tags(:plain) {
+      shown = on_one_line(title)
+      is_given = not shown.is_empty() and not names.key(shown).contains("quill")
+      message = untitled.message_for_recipient.map(text => {
+        if is_given { text.replace("ready: ", "ready: “{shown}”, ") } else { text }
+      })
+
+      expect world.review(Gift { ..gift, title })
+        == Review { ..untitled, message_for_recipient: message }
     }
   }
 }
