@@ -2,7 +2,7 @@
   To the writer:
     Your story is accepted. It fills request 1. Thank you!
   To the recipient:
-    Your gift is ready: a story of 2,400 words, set in Harbor Lights.
+    Your gift is ready: “The Long Tide”, a story of 2,400 words, set in Harbor Lights.
 
 2. Wren for Quill: revise
   To the writer:

@@ -1,5 +1,5 @@
 [
-  {"writer": "Quill", "recipient": "Juniper", "words": 2400,
+  {"writer": "Quill", "recipient": "Juniper", "words": 2400, "title": "The Long Tide",
    "fandoms": ["HL"], "tags": ["Jo/Mira/Sam", "Baking"]},
   {"writer": "Wren", "recipient": "Quill", "words": 1800,
    "fandoms": ["HL"], "tags": ["Samira", "Jo", "H/C", "Drowning"]},

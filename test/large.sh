@@ -34,13 +34,14 @@ awk 'BEGIN {
 }' > setup.json
 
 # A third of the stories are fine, a third are 99 levels beneath an unwanted theme, and a third have
-# an unknown tag.
+# an unknown tag. Each has a title, and every other writer has signed theirs.
 awk 'BEGIN {
   split("Theme 299,Theme 199,Mystery", last, ",")
   printf "["
   for (s = 0; s < 9000; s++) {
     f = (s + 2) % 2000
     printf "%s{\"writer\": \"Writer %d\", \"recipient\": \"Member %d\", ", s ? "," : "", s, s
+    printf "\"title\": \"Tale %d%s\", ", s, s % 2 ? " by Writer " s : ""
     printf "\"words\": 1000, \"fandoms\": [\"S%d\"], ", f
     printf "\"tags\": [\"Person %d-0/Sam\", \"Theme 99\", \"%s\"]}\n", f, last[s % 3 + 1]
   }
@@ -49,3 +50,5 @@ awk 'BEGIN {
 
 "$PROGRAM" setup.json stories.json > report
 test "$(tail -n 1 report)" = "accept: 3000, revise: 3000, ask the moderator: 3000"
+test "$(grep -c 'ready: “Tale [0-9]*”, a story' report)" = 1500
+test "$(grep -c 'ready: a story' report)" = 1500

@@ -28,7 +28,16 @@ fn main() {
   drowning = Story { ..story, tags: ["Drowning"] }
   clowns = Story { ..story, tags: ["Clowns"] }
   Console.print([story, drowning, clowns].map(each => checker.check(each).verdict.name).join(" "))
+
+  for gift in [story, Story { ..story, title: "The Long Tide" }] {
+    Console.print(checker.check(gift).message_for_recipient else "no message")
+  }
 }
 END
 
-test "$(stet run src/main.stet)" = "accept revise revise"
+stet run src/main.stet > output
+diff - output <<'END'
+accept revise revise
+Your gift is ready: a story of 2,400 words.
+Your gift is ready: “The Long Tide”, a story of 2,400 words.
+END
