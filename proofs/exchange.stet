@@ -1,4 +1,4 @@
-// Rules 1 and 2, from the setup and the story as they were typed to the verdict.
+// Rules 1, 2, 9 and 10, from the setup and the story as they were typed to the review.
 part of exchange
 
 import ../src/meaning { Meaning }
@@ -217,4 +217,23 @@ proof fn a_list_is_avoided(
   require tags.read_unwanted(known, requests, entries) returns _
   require judge.is_free_of(present, story_doubts, tags.read_unwanted(known, requests, entries))
   claim avoids(known, present, entries)
+}
+
+// Whatever a story is called, its verdict, its note and its questions are those that it would get
+// with no title.
+pub proof fn a_title_only_changes_the_message(checker: Exchange, story: Story) {
+  claim if checker.check(story) returns titled
+      and checker.check(Story { ..story, title: none }) returns untitled {
+    titled.verdict == untitled.verdict
+      and titled.note_for_writer == untitled.note_for_writer
+      and titled.questions_for_moderator == untitled.questions_for_moderator
+  }
+}
+
+pub proof fn a_blank_title_is_no_title(checker: Exchange, story: Story) {
+  require story.title is some(typed) and names.is_blank(typed)
+  claim if checker.check(story) returns blank
+      and checker.check(Story { ..story, title: none }) returns untitled {
+    blank == untitled
+  }
 }

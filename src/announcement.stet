@@ -7,6 +7,15 @@ import ./notes
 // The writer's name is only used to keep it out, as when it's in the title, or is a pen name that's
 // part of the fandom's name.
 pub fn write(fandoms: [Text], words: Size, writer: Name, title: Text? = none) -> Text {
+  // A title is only ever left out if it's blank, or the message would name the writer.
+  claim if title is some(typed)
+      and not names.is_blank(typed)
+      and not mentions(titled_wording(fandoms, words, typed), writer) {
+    result == titled_wording(fandoms, words, typed)
+  } else {
+    result == untitled_message(fandoms, words, writer)
+  }
+
   var story = "a story of {notes.word_count(words)}"
   if not fandoms.is_empty() { story.add(", set in {fandoms.join(" and ")}") }
 
@@ -28,4 +37,19 @@ fn tidy_title(typed: Str) -> Text {
 // Even part of a longer word counts, since many scripts put no spaces between words.
 pub fn mentions(text: Str, name: Str) -> Bool {
   text.contains(name) or names.key(text).contains(names.key(name))
+}
+
+// The rest is only for the claim. It isn't `spec`, since `mentions` can't take a proof's text.
+
+fn titled_wording(fandoms: [Text], words: Size, title: Str) -> Text {
+  start = "Your gift is ready: “{tidy_title(title)}”, a story of {notes.word_count(words)}"
+  if fandoms.is_empty() { "{start}." } else { "{start}, set in {fandoms.join(" and ")}." }
+}
+
+// The message as it was before there were titles.
+fn untitled_message(fandoms: [Text], words: Size, writer: Name) -> Text {
+  var full = "Your gift is ready: a story of {notes.word_count(words)}"
+  if not fandoms.is_empty() { full.add(", set in {fandoms.join(" and ")}") }
+  if not mentions("{full}.", writer) { return "{full}." }
+  if not mentions("You have a gift!", writer) { "You have a gift!" } else { "🎁" }
 }
