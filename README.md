@@ -4,13 +4,13 @@ Checks a gift story against its recipient's requests and dislikes. Each story ge
 private note for its writer:
 
 - **accept** if it's long enough, fills one whole request and has nothing unwanted. Only then is
-  there a message for the recipient, which never names the writer.
+  there a message for the recipient, which gives the story's title and never names the writer.
 - **revise** if it's too short, has something that its recipient doesn't want, or can't fill any
   request. It can't fill one whose own list rules it out.
 - **ask the moderator** if the answer might depend on an unknown or ambiguous tag, or on a problem
   in the sign-up.
 
-It sees tags and word counts, and not the stories themselves.
+It sees tags, titles and word counts, and not the stories themselves.
 
 ## The command
 
@@ -39,7 +39,7 @@ field. Those marked ? may be left out, and any other field is refused.
 | A theme | `name`, `synonyms`?, `broader`? |
 | A recipient | `name`, `requests`, `unwanted` |
 | A request | `fandoms`, `tags`?, `unwanted`? |
-| A story | `writer`, `recipient`, `words`, `fandoms`, `tags` |
+| A story | `writer`, `recipient`, `words`, `fandoms`, `tags`, `title`? |
 
 `tags` and `unwanted` mix characters, relationships and themes. A story fills a request if it has
 all of that request's fandoms and tags. A recipient's `unwanted` binds every story for them, and a
@@ -57,6 +57,13 @@ request's binds that request alone, on top of it.
 - A shared name means the character from the story's or the request's own fandoms, or in a
   recipient's list, from those of all their requests. If that doesn't settle it, write
   `Sam (Starfall)`. Listing `Sam/Mira` as one pair's nickname doesn't change that.
+
+A `title` isn't a tag, and only shows in the recipient's message, on one line:
+
+    Your gift is ready: “The Long Tide”, a story of 2,400 words, set in Harbor Lights.
+
+It's left out if it's blank, or if the message would then have the writer's name, even within a
+word. Only the whole name in `writer` is looked for, so watch for titles that hint at their writers.
 
 ## The library
 
@@ -104,6 +111,12 @@ From the setup and the story as they were typed:
   it's read as a relationship between characters of those names, or marked as unclear. No theme or
   character with the same spelling hides it.
 - There's a message for the recipient exactly when the story is accepted.
+- A title never changes a verdict, a writer's note or a moderator's question. A blank title gets the
+  same answer as none.
+
+Given a length, a request's fandoms, a writer and any title, the message has the title unless that's
+blank or the message would name the writer. Otherwise it's worded as it was before there were
+titles.
 
 Given the tags as they were read, a story for someone else in the exchange is:
 
@@ -131,13 +144,14 @@ Any other story goes to the moderator too. Also given the tags as they were read
   any order.
 
 The proofs cover the calls that return. They take the code's word for which spellings are the same,
-which tags are blank, where a tag splits at / or &, and which characters, fandoms and nicknames a
-spelling finds. They'd also hold if every setup were refused, or every tag were marked as unclear.
+which tags and titles are blank, where a tag splits at / or &, and which characters, fandoms and
+nicknames a spelling finds. They'd also hold if every setup were refused, or every tag were marked
+as unclear.
 
 ### Checked on every call
 
-The recipient's message is checked for the writer's name, ignoring case. It's proved that none skips
-the check, and tested that a wording without the name is always found.
+The recipient's message, with its title, is checked for the writer's name, ignoring case. It's
+proved that none skips the check, and tested that a wording without the name is always found.
 
 ### Only tested
 
@@ -149,6 +163,7 @@ the check, and tested that a wording without the name is always found.
 - That a theme or a character with the same spelling doesn't hide an unwanted relationship.
 - That a story tagged with a romance is refused for someone who doesn't want "Romance". Each step is
   proved for characters from the story's own fandoms, but not the steps together.
+- How a title is put on one line, and that the message is made from the right story and request.
 - The notes, the questions' wording, reading the files and printing the report.
 
 src/model.tests compares the verdicts with a plain model on generated exchanges. They have
