@@ -98,39 +98,44 @@ From the setup and the story as they were typed:
 
 - A story isn't accepted if one of its `tags` is a theme on its recipient's own list, or one that
   the moderator put any number of levels beneath it, whichever names or synonyms were used.
-- An accepted story is long enough, and has something that each fandom and tag of one and the same
-  request can mean. Each entry in that request's list and in the recipient's can mean something that
-  excludes nothing on the story.
+- An accepted story is long enough, and has every fandom and tag of a single request. Nothing on it
+  is excluded by that request's list, or by the recipient's. Where a name has several meanings, this
+  is proved for one of them. Choosing the right one is only tested.
 - The loaded hierarchy has exactly the moderator's themes, with their spellings and `broader` links.
   A romance or a friendship counts as the theme of that name.
 - A fandom, a tag or a dislike that isn't blank is never dropped. It's either read as something that
   it can mean, or marked as unclear. Nothing is read that wasn't typed.
 - A tag that joins characters' names is never read as a relationship of another bond or size, with
   someone whom it doesn't name or without someone whom it does, whatever nicknames are listed.
-- If it's one of a story's or a request's `tags`, and those characters are all in its own fandoms,
-  it's read as a relationship between characters of those names, or marked as unclear. No theme or
-  character with the same spelling hides it.
+- A story's or a request's tag that joins characters from its own fandoms is read as a relationship
+  between characters of those names, or marked as unclear. No theme or character with the same
+  spelling hides it.
 - There's a message for the recipient exactly when the story is accepted.
 - A title never changes a verdict, a writer's note or a moderator's question. A blank title gets the
   same answer as none.
 
-Given a length, a request's fandoms, a writer and any title, the message has the title unless that's
-blank or the message would name the writer. Otherwise it's worded as it was before there were
-titles.
+Given a story's title, length and writer, and a request's fandoms, the message has the title unless
+it's blank or the check below finds the writer's name. Otherwise it has the wording for no title.
 
-Given the tags as they were read, a story for someone else in the exchange is:
+A story goes to the moderator if its recipient is unknown, or is its own writer. Given the tags as
+they were read, any other story is:
 
-- **accepted** exactly when it's long enough, certainly passes the recipient's list, and has all of
-  a request that has no unclear fandom or tag and whose own list it certainly passes. It's accepted
-  for the first of those. It certainly passes a list if that excludes nothing on it, no entry is
-  unclear, and (if there's any entry) no tag on the story is.
-- **sent back to revise** exactly when it's too short, or there are requests and none is within its
-  reach, or the recipient's list excludes something on it that no request within its reach might
-  call for. A request is out of reach if the story couldn't fill it whatever its unclear tags mean,
-  or if an entry that the request couldn't be calling for excludes something on the story.
-- **sent to the moderator** otherwise, and then there's at least one question.
+- **accepted** exactly when it's long enough, has all of one request, and passes both that request's
+  list and the recipient's. That request must have no unclear fandom or tag. If several qualify,
+  it's accepted for the first.
+- **sent back to revise** exactly when one of these holds:
+  - It's too short.
+  - The recipient has requests, and all of them are out of its reach.
+  - The recipient's list excludes something on it, and no request within its reach might be asking
+    for what that entry excludes.
+- **sent to the moderator** otherwise, and then at least one question has been found.
 
-Any other story goes to the moderator too. Also given the tags as they were read:
+A story *passes* an empty list. It passes any other if the list excludes nothing on it, and nothing
+in the list or on the story is unclear. A request is *out of reach* if the story lacks part of it,
+whatever the story's unclear tags mean. It's also out of reach if its own list excludes something on
+the story, unless the request might itself be asking for what that entry excludes.
+
+Also given the tags as they were read:
 
 - No tag on an accepted story is excluded by the recipient's list, or by that of the request it's
   accepted for. That covers a theme at any depth, a character alone or in a relationship, and a
@@ -145,13 +150,15 @@ Any other story goes to the moderator too. Also given the tags as they were read
 
 The proofs cover the calls that return. They take the code's word for which spellings are the same,
 which tags and titles are blank, where a tag splits at / or &, and which characters, fandoms and
-nicknames a spelling finds. They'd also hold if every setup were refused, or every tag were marked
-as unclear.
+nicknames a spelling finds. They'd also hold if every setup were refused, every tag were marked as
+unclear, or the check for the writer's name found it in every title.
 
 ### Checked on every call
 
-The recipient's message, with its title, is checked for the writer's name, ignoring case. It's
-proved that none skips the check, and tested that a wording without the name is always found.
+The recipient's message, with its title, is checked for the writer's whole name, ignoring case. It's
+proved that no message skips the check, and tested that a wording without the name is always found.
+The check misses a name with other accents, in styled or full-width letters, or with a Turkish ı or
+İ in the other case, such as "ASLI" for Aslı. So read a title before you pass it on.
 
 ### Only tested
 
@@ -164,7 +171,7 @@ proved that none skips the check, and tested that a wording without the name is 
 - That a story tagged with a romance is refused for someone who doesn't want "Romance". Each step is
   proved for characters from the story's own fandoms, but not the steps together.
 - How a title is put on one line, and that the message is made from the right story and request.
-- The notes, the questions' wording, reading the files and printing the report.
+- Writing the notes, passing the questions on in words, reading the files and printing the report.
 
 src/model.tests compares the verdicts with a plain model on generated exchanges. They have
 crossovers, shared names, nicknames, "Romance" and "Friendship" themes, dislikes of every kind in
