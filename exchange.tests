@@ -100,6 +100,14 @@ test "a story for a stranger, or for its own writer, goes to the moderator" {
   expect review(Story { ..story, writer: "JUNIPER" }).verdict == :ask_moderator
 }
 
+test "I, i, İ and ı are one letter, in a member's name and in a tag" {
+  exchange = exchange_of([Recipient { ..juniper(), name: "Aslı" }])
+  story = Story { ..story_with(["Sam & MİRA", "BAKİNG"]), recipient: "ASLI" }
+  expect exchange.check(story).verdict == :accept
+  expect exchange.check(Story { ..story, writer: "ASLI", recipient: "Aslı" })
+    == misaddressed("The story is addressed to its own writer.")
+}
+
 test "a recipient can't be listed twice" {
   expect exchange_of([
     juniper(),

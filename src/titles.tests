@@ -1,6 +1,6 @@
 // What people hear about a story that has a title, word for word.
 import json
-import ../exchange { Exchange, Recipient, Request, Review, Setup, Story }
+import ../exchange { Exchange, Name, Recipient, Request, Review, Setup, Story }
 
 const example_setup: [u8] = embed "../example/setup.json"
 
@@ -112,4 +112,46 @@ test "a writer who signs the title gets the answer for no title" (before: Text, 
 test "a story with no title is written as JSON without one" {
   expect json.encode(called(none))
     == `{"writer":"Quill","recipient":"Juniper","words":1500,"fandoms":["Starfall"],"tags":["Vega"]}`
+}
+
+test "a title that has its writer's name in another form is left out" {
+  (writer, title): (Name, Text) = each(
+    ("Aslı", "A GIFT FROM ASLI"),
+    ("İpek", "a gift from ipek"),
+    ("Zoë", "From Zoe"),
+    ("Νίκος", "ΝΙΚΟΣ"),
+    ("Quill", "Ｑｕｉｌｌ"),
+    ("Quill", "𝐐𝐮𝐢𝐥𝐥"),
+    ("quill_feather", "By Quill Feather"),
+    ("O'Neil", "OʼNeil"),
+    ("Quill", "Qu\u{7f}ill"),
+  )
+
+  expect review(Story { ..called(title), writer })
+    == accepted("a story of 1,500 words, set in Starfall")
+}
+
+test "only the title is searched for the name's letters, and only if the name has some" {
+  // "Tis" is among the letters of "gift is".
+  (writer, title): (Name, Text) = each(
+    ("Tis", "The Long Tide"),
+    ("???", "The Long Tide"),
+    ("Quill", "Zoë’s Ｔｉｄｅ"),
+    ("이수", "이순신"),
+  )
+
+  expect review(Story { ..called(title), writer })
+    == accepted("“{title}”, a story of 1,500 words, set in Starfall")
+  expect review(Story { ..called("Who???"), writer: "???" }) == review(called(none))
+}
+
+test "a title loses its direction marks and control characters" {
+  (typed, shown): (Text, Text) = each(
+    ("\u{202e}lliuQ\u{202c}", "lliuQ"),
+    ("שלום\u{200f}!", "שלום!"),
+    ("The\tLong \u{1} Ti\u{7f}de", "The Long Tide"),
+  )
+
+  expect review(called(typed)) == accepted("“{shown}”, a story of 1,500 words, set in Starfall")
+  expect review(called("\u{7}")) == review(called(none))
 }
