@@ -12,3 +12,31 @@ test "one character that shows is enough, and it makes another name" {
     expect key("Gore{c}") != key("Gore") and key("Go{c}re") != key("Gore")
   }
 }
+
+// Each is a letter in lower case and in capitals. Turkish pairs i with İ, and ı with I.
+const cased_letters = [
+  ("i", "I"),
+  ("i", "İ"),
+  ("ı", "I"),
+  ("i\u{307}", "I\u{307}"),
+  ("ë", "Ë"),
+  ("ż", "Ż"),
+  ("ß", "SS"),
+  ("ς", "Σ"),
+]
+
+test "case never makes another name, in any language and under any accent" {
+  (lower, upper) = each(cased_letters)
+  accent = each("", "\u{301}", "\u{323}", "\u{328}\u{301}")
+  expect key("a{lower}{accent}b") == key(unicode.nfc("A{upper}{accent}B"))
+  expect (key("a{lower}{accent}b") == key("a{lower}b")) == accent.is_empty()
+}
+
+test "every character has the key of its capital and of its lower case" {
+  for code in 0..0x20000 {
+    c = Char.of(u32(code)) else continue
+    expect key(unicode.upper("{c}")) == key("{c}") and key(unicode.lower("{c}")) == key("{c}")
+  }
+}
+
+expect key("Żar") != key("Zar") and key("iż") != key("iz")
