@@ -28,7 +28,8 @@
 
 ## Other rules
 - Tags and members' names are compared without regard to case, extra spaces, invisible characters or
-  whether an apostrophe is curly. Accents count, and so do a missing space and full-width forms.
+  whether an apostrophe is curly. I, i, İ and ı are one letter. Accents count, and so do a missing
+  space and full-width forms.
 - Blank tags are ignored. A blank name in the hierarchy, or for a writer or a listed recipient, is
   refused.
 - A theme or a character may have a / or an & in its name, such as "Hurt/Comfort", and the order of

@@ -7,18 +7,35 @@ pub type Name = Text where not is_blank(it), "can't be blank"
 pub fn is_blank(typed: Str) -> Bool { key(typed).is_empty() }
 
 // Returns the same text for spellings that differ only in case, spacing, invisible characters, the
-// shape of an apostrophe, or how an accent was encoded.
+// shape of an apostrophe, or how an accent was encoded. I, i, İ and ı are one letter, since
+// languages differ on which is the capital of which.
 pub fn key(typed: Str) -> Text {
   var visible = ""
   for c in typed.chars {
     if c is '‘' | '’' {
       visible.push('\'')
+    } else if c == 'ı' {
+      visible.push('i')
     } else if not unicode.is_default_ignorable(c) {
       visible.push_char(c)
     }
   }
 
-  unicode.name_key(tidy(visible))
+  folded = unicode.name_key(tidy(visible))
+  if folded.contains("{dot_above}") { without_dots_on_i(folded) } else { folded }
+}
+
+const dot_above: Char = '\u{307}'
+
+// İ folds to an i with a dot above it, which may come after other accents.
+fn without_dots_on_i(folded: Str) -> Text {
+  var plain = "", is_on_i = false
+  for c in unicode.nfd(folded).chars {
+    if unicode.category(c) is not :nonspacing_mark { is_on_i = c == 'i' }
+    if not (is_on_i and c == dot_above) { plain.push_char(c) }
+  }
+
+  unicode.nfc(plain)
 }
 
 // Puts the text on one line, with single spaces.
