@@ -1,11 +1,7 @@
 # Notes
 
 ## Open questions about the spec
-- **What should happen to a title that has the writer's name in it?** The message is meant to give
-  the title, but rule 5 comes first, so here it leaves the title out. That goes even for a name
-  within a word, so a writer called Ash loses "Crash Landing". Nobody is told, because of rule 9.
-- **Should a title that only hints at its writer be held back too?** Only the whole name in `writer`
-  is looked for, so "Quill's Tale" is passed on for a writer called Quill Feather.
+None.
 
 ## Rules that must always hold
 1. I'm never given a story with a tag that my own list excludes, or that the list of the request
@@ -16,15 +12,15 @@
 3. A friendship never stands in for a requested romance, or the reverse, and nor does a relationship
    with someone added, left out or replaced.
 4. The order of the characters in a relationship changes nothing.
-5. A message for me never contains my writer's name.
+5. A message for me never contains my writer's name. Nor does its title have the name's letters and
+   digits, in any case, with any accents or punctuation, or in full-width or styled letters.
 6. The checker never guesses. If an unknown tag or a shared name could change the verdict, the
    moderator is asked. So an accept or a revise still stands whatever the unclear tags, in any list,
    turn out to mean.
 7. A story that's long enough, fills a request and has nothing unwanted or unclear is accepted.
 8. What I rule out for one request never stops a story from being accepted for another.
 9. A title never changes a verdict, a writer's note or a moderator's question.
-10. A story with no title, or a blank one, gets exactly the answer that it got before there were
-    titles.
+10. A blank title gets the same answer as none.
 
 ## Other rules
 - Tags and members' names are compared without regard to case, extra spaces, invisible characters or
@@ -89,8 +85,11 @@
   writer typed. If the writer's name happens to be in that, even within a word, it's the message
   without the title, or failing that "You have a gift!", or failing that "🎁". The wording may
   depend on the writer in this way, though that can hint at who they are.
-- A title of nothing but spaces and invisible characters is blank, and invisible characters alone
-  don't make a word in one. A `null` title isn't text, so it's refused.
+- A title is left out even if the name is within a word or across several, so a writer called Ash
+  loses "Crash Landing". Nobody is told, because of rule 9. In that search the stroke of ø or ł is an
+  accent, ʻ is an apostrophe, and small capitals and letters such as 🅐 and 🅰 are styled letters.
+- A title of nothing but spaces, control characters and invisible characters is blank, and invisible
+  characters alone don't make a word in one. A `null` title isn't text, so it's refused.
 - A setup is refused if a recipient is listed twice, a theme is beneath itself, a broader theme or a
   listed relationship is unclear, or a nickname reads as a relationship of another bond or size, or
   between other people. A nickname reads as a relationship if all of its parts are characters'

@@ -7,9 +7,10 @@ import ./notes
 // The writer's name is only used to keep it out, as when it's in the title, or is a pen name that's
 // part of the fandom's name.
 pub fn write(fandoms: [Text], words: Size, writer: Name, title: Text? = none) -> Text {
-  // A title is only ever left out if it's blank, or the message would name the writer.
+  // A title is only ever left out if it's blank, or it or the message would name the writer.
   claim if title is some(typed)
-      and not names.is_blank(typed)
+      and not tidy_title(typed).is_empty()
+      and not has_letters_of(tidy_title(typed), writer)
       and not mentions(titled_wording(fandoms, words, typed), writer) {
     result == titled_wording(fandoms, words, typed)
   } else {
@@ -19,9 +20,12 @@ pub fn write(fandoms: [Text], words: Size, writer: Name, title: Text? = none) ->
   var story = "a story of {notes.word_count(words)}"
   if not fandoms.is_empty() { story.add(", set in {fandoms.join(" and ")}") }
 
-  if title is some(typed) and not names.is_blank(typed) {
-    titled = "Your gift is ready: “{tidy_title(typed)}”, {story}."
-    if not mentions(titled, writer) { return titled }
+  if title is some(typed) {
+    shown = tidy_title(typed)
+    titled = "Your gift is ready: “{shown}”, {story}."
+    if not shown.is_empty() and not has_letters_of(shown, writer) and not mentions(titled, writer) {
+      return titled
+    }
   }
 
   wordings: List<Text> = ["Your gift is ready: {story}.", "You have a gift!", "🎁"]
@@ -29,9 +33,29 @@ pub fn write(fandoms: [Text], words: Size, writer: Name, title: Text? = none) ->
     else panic("no name is in both of the last two wordings, which share no character")
 }
 
-// Unlike `names.tidy`, this drops a word that's all invisible, which would show as an extra space.
-fn tidy_title(typed: Str) -> Text {
-  unicode.words(typed).filter(word => not names.is_blank(word)).join(" ")
+// Returns the title as it's shown, which is empty if it's blank. It loses its control characters
+// and its direction marks, which can make "lliuQ" display as "Quill".
+pub fn tidy_title(typed: Str) -> Text {
+  var safe = ""
+  for c in typed.chars {
+    if c.is_space() or not is_control(c) { safe.push_char(c) }
+  }
+
+  // Unlike `names.tidy`, this drops a word that's all invisible, which would show as an extra
+  // space.
+  unicode.words(safe).filter(word => not names.is_blank(word)).join(" ")
+}
+
+// Unicode's category Cc, and its property Bidi_Control.
+fn is_control(c: Char) -> Bool {
+  unicode.category(c) is :control
+    or c is '\u{61c}' | '\u{200e}' | '\u{200f}' | '\u{202a}'..='\u{202e}' | '\u{2066}'..='\u{2069}'
+}
+
+// This is too loose for a whole message, where "gift is" has the letters of "Tis".
+fn has_letters_of(title: Str, name: Str) -> Bool {
+  letters = names.plain_letters(name)
+  not letters.is_empty() and names.plain_letters(title).contains(letters)
 }
 
 // Even part of a longer word counts, since many scripts put no spaces between words.
@@ -46,7 +70,6 @@ fn titled_wording(fandoms: [Text], words: Size, title: Str) -> Text {
   if fandoms.is_empty() { "{start}." } else { "{start}, set in {fandoms.join(" and ")}." }
 }
 
-// The message as it was before there were titles.
 fn untitled_message(fandoms: [Text], words: Size, writer: Name) -> Text {
   var full = "Your gift is ready: a story of {notes.word_count(words)}"
   if not fandoms.is_empty() { full.add(", set in {fandoms.join(" and ")}") }

@@ -99,9 +99,14 @@ test "any two forms of a letter are the same letter, and no others are" {
   }
 }
 
+// The proof that a blank title is no title takes `tidy_title`'s word for which those are.
+test "a title that shows nothing is blank" (typed: Text) {
+  if names.is_blank(typed) { expect tidy_title(typed) == "" }
+}
+
 test "a title loses every direction mark and control character, and nothing else" {
   marks = unicode.property_ranges("Bidi_Control") else panic("it's a property")
-  for code in 0..0x3100 {
+  for code in 0..0x110000 {
     c = Char.of(u32(code)) else continue
     is_lost =
       unicode.category(c) is :control or marks.chunks(2).any(run => run[0] <= code <= run[1])

@@ -118,7 +118,7 @@ test "a title has to be text" with scenarios {
 test "a title can't forge a line or control the terminal" with scenarios {
   with_tool(() => {
     write_file("stories", "[{story_for_wren(`"Up\r\n\u001b[2J"`)}]")
-    expect run_command("setup stories").stdout.contains("ready: “Up \u{fffd}[2J”, a story of")
+    expect run_command("setup stories").stdout.contains("ready: “Up [2J”, a story of")
   })
 }
 

@@ -4,7 +4,6 @@ import unicode
 import ../exchange { Exchange, Recipient, Request, Review, Setup, Story }
 import ./hierarchy { CharacterEntry, Definitions, FandomEntry, RelationshipEntry, ThemeEntry }
 import ./judge { Verdict }
-import ./names
 
 type Theme = angst | grief | loss | peril
 type Show = here | there | moon
@@ -481,11 +480,25 @@ test "synonyms, nicknames and the order of characters change nothing, not even a
   }
 }
 
+fn is_direction_mark(c: Char) -> Bool {
+  c is '\u{61c}' | '\u{200e}' | '\u{200f}' | '\u{202a}'..='\u{202e}' | '\u{2066}'..='\u{2069}'
+}
+
+fn is_signed_by_quill(title: Str) -> Bool {
+  var letters = ""
+  for c in unicode.upper(unicode.nfkd(title)).chars {
+    if unicode.is_letter(c) or unicode.is_digit(c) { letters.push_char(c) }
+  }
+
+  letters.contains("QUILL")
+}
+
 // Spaces out the words that show, a character at a time.
 fn on_one_line(title: Str) -> Text {
   var line = "", word = "", shows = false
   for c in "{title} ".chars {
     if not c.is_space() {
+      if unicode.category(c) is :control or is_direction_mark(c) { continue }
       word.push_char(c)
       shows = shows or not unicode.is_default_ignorable(c)
       continue
@@ -512,7 +525,7 @@ test "a title changes nothing but the recipient's message, even if it reads like
         + gift.dislikes().spell_tags(:plain)
         + gift.requests[0].spell_tags(:plain) {
       shown = on_one_line(title)
-      is_given = not shown.is_empty() and not names.key(shown).contains("quill")
+      is_given = not shown.is_empty() and not is_signed_by_quill(shown)
       message = untitled.message_for_recipient.map(text => {
         if is_given { text.replace("ready: ", "ready: “{shown}”, ") } else { text }
       })
