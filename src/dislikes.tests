@@ -102,6 +102,36 @@ test "the requests' fandoms say which Sam is unwanted" {
     == held_up(["The unwanted tag “Sam” could mean “Sam Reyes” or “Sam (Starfall)”."])
 }
 
+const which_sam = "character “Sam” could mean “Sam Reyes” or “Sam (Starfall)”."
+
+test "an unwanted pairing with a visitor doesn't say which Sam is meant" {
+  wren = SignUp { requests: [Request { fandoms: ["Starfall"], tags: ["Vega"] }] }
+  tags: List<Text> = ["Vega", "Samira"]
+  crossover: List<Text> = ["Starfall", "HL"]
+  expect SignUp { ..wren, unwanted: ["Sam/Mira"] }.review(tags, crossover)
+    == held_up(["The unwanted {which_sam}"])
+  expect SignUp { ..wren, unwanted: ["Sam Reyes/Mira"] }.review(tags, crossover)
+    == sent_back([take_out("“Mira Holt/Sam Reyes”")])
+  expect SignUp { ..wren, unwanted: ["Sam/Vega"] }.review(tags, crossover)
+    == accepted(1, "Starfall")
+}
+
+test "nor does a story's" {
+  sign_up = SignUp { requests: [in_harbor(["Jo"])], unwanted: ["Sam (Starfall)/Vega"] }
+  expect sign_up.review(["Jo", "Sam/Vega"])
+    == held_up(["The story's {which_sam}"], ["Your {which_sam}"])
+  expect sign_up.review(["Jo", "Sam Reyes/Vega"]) == accepted(1)
+  expect sign_up.review(["Jo", "Sam", "Vega"]) == accepted(1)
+  expect sign_up.review(["Sam/Jo", "Mira/Vega"]) == accepted(1)
+}
+
+test "nor does a request's, or one in its list" {
+  expect SignUp { requests: [in_harbor(["Sam & Vega"])] }.review(["Sam Reyes & Vega"])
+    == held_up(["In request 1, the {which_sam}"])
+  expect SignUp { requests: [in_harbor([], unwanted: ["Sam/Vega"])] }.review(["Jo"])
+    == held_up(["In request 1, the unwanted {which_sam}"])
+}
+
 test "a request for a trio calls for its pairs, but a trio never fills a request for one" {
   ash = SignUp { requests: [in_harbor(["Sam/Mira/Jo"])], unwanted: ["Sam/Mira"] }
   expect ash.review(["Jo/Sam/Mira"]) == held_up([called_for("Mira Holt/Sam Reyes")])
