@@ -169,9 +169,13 @@ fn Mention.could_be(self) -> List<Person> {
   Person.all.filter(other => other.called == @person.called)
 }
 
-fn Sheet.identify(self, mention: Mention) -> Person? {
+// `group` is the relationship that the mention is in, if any.
+fn Sheet.identify(self, mention: Mention, group: [Mention] = []) -> Person? {
   namesakes = mention.could_be()
   if namesakes is [only] { return only }
+  visitors = group.filter_map(other => @identify(other)).filter(other => not @shows.has(other.home))
+  if visitors.any(visitor => namesakes.any(person => person.home == visitor.home)) { return none }
+
   local = namesakes.filter(person => @shows.has(person.home))
   if local is [only] and not @has_unknown_show { only } else { none }
 }
@@ -182,7 +186,7 @@ fn Sheet.understand(self, tag: Tag) -> Thing? {
     :theme(theme) => Thing.theme(theme)
     :person(mention) => Thing.person(try @identify(mention))
     :relationship(bond, group) => {
-      people = group.filter_map(mention => @identify(mention))
+      people = group.filter_map(mention => @identify(mention, group))
       if people.size == group.size { Thing.relationship(bond, people) } else { none }
     }
   }
@@ -460,6 +464,37 @@ test "the verdict is the model's for a dislike that's close to the story's relat
   }
 }
 
+// This goes by who was meant, and not by the model's rule for settling a name.
+test "nobody gets a pairing from one show that they ruled out, whichever shows are named" (
+  world: World,
+  bond: Bond,
+) {
+  for home in [Show.here, Show.there] {
+    // The last of each cast has a name of their own, which tells a reader where the pair is from.
+    cast = Person.all.filter(person => person.home == home)
+    pair: Group = [cast[0], cast[2]].map(person => Mention { person, says_show: false })
+    short = Tag.relationship(bond, pair)
+    full = Tag.relationship(bond, pair.map(mention => Mention { ..mention, says_show: true }))
+    for shows in world.requests.map(request => request.shows) {
+      for (tagged, disliked) in [(short, full), (full, short), (short, short)] {
+        story = Sheet { shows: shows + world.own.shows, tags: [tagged] }
+        request = Sheet { shows, tags: [] }
+        for gift in [
+          Gift { story, requests: [request], unwanted: [disliked], is_short: false },
+          Gift {
+            story,
+            requests: [Sheet { ..request, unwanted: [disliked] }],
+            unwanted: [],
+            is_short: false,
+          },
+        ] {
+          expect world.review(gift).verdict is not :accept
+        }
+      }
+    }
+  }
+}
+
 fn Gift.has_unclear_sign_up(self) -> Bool {
   @dislikes().is_unclear()
     or @requests.any(request => request.is_unclear() or request.dislikes().is_unclear())
@@ -593,14 +628,15 @@ fn Sheet.clarified(self) -> Sheet {
   tags = @tags.map(tag => match tag {
     :theme(_) => tag
     :person(mention) => Tag.person(@clarify(mention))
-    :relationship(bond, group) => Tag.relationship(bond, group.map(mention => @clarify(mention)))
+    :relationship(bond, group) =>
+      Tag.relationship(bond, group.map(mention => @clarify(mention, group)))
   })
 
   Sheet { ..self, tags }
 }
 
-fn Sheet.clarify(self, mention: Mention) -> Mention {
-  if @identify(mention) is none { Mention { ..mention, says_show: true } } else { mention }
+fn Sheet.clarify(self, mention: Mention, group: [Mention] = []) -> Mention {
+  if @identify(mention, group) is none { Mention { ..mention, says_show: true } } else { mention }
 }
 
 test "the verdict is the model's, with unknown tags in any one or two places" (

@@ -288,6 +288,7 @@ pub spec fn can_mean(hierarchy: Hierarchy, typed: Str, meaning: Meaning) -> Bool
 }
 
 // The relationship has the tag's bond and size, each name is a member's, and each member is named.
+// Nobody is passed over who has one of the names, and comes from the same fandom as a member.
 pub spec fn spells_out(hierarchy: Hierarchy, joined: notation.Joined, meaning: Meaning) -> Bool {
   meaning is :relationship(relationship)
     and relationship.bond == joined.bond
@@ -299,5 +300,13 @@ pub spec fn spells_out(hierarchy: Hierarchy, joined: notation.Joined, meaning: M
     }
     and every member in relationship.members {
       any part in joined.parts { hierarchy.characters_named(part).has(:character(member)) }
+    }
+    and every part in joined.parts {
+      every named in hierarchy.characters_named(part) {
+        if named is :character(namesake)
+            and any member in relationship.members { member.fandom == namesake.fandom } {
+          relationship.members.has(namesake)
+        }
+      }
     }
 }
