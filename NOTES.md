@@ -21,6 +21,9 @@ None.
 8. What I rule out for one request never stops a story from being accepted for another.
 9. A title never changes a verdict, a writer's note or a moderator's question.
 10. A blank title gets the same answer as none.
+11. The checker never guesses which namesake a pairing means. On a story, in a request or in either
+    kind of list, a shared name in a relationship is unclear if another member comes from outside
+    the fandoms that would settle it, and that member's fandom has someone of that name too.
 
 ## Other rules
 - Tags and members' names are compared without regard to case, extra spaces, invisible characters or
@@ -45,6 +48,9 @@ None.
   "Jo/Mira/Sam".
 - A nickname doesn't settle a shared name if the other character is in the story's fandoms. With two
   Holts in a fandom, "Sam/Holt" is unclear even if it's listed.
+- Under rule 11, the question lists the namesakes in the settling fandoms and in the visitors'. A
+  visitor whose own name is unclear counts as being from each of their possible fandoms. A nickname
+  such as "Samira" or "Sam/Doc" means the pair that it's listed for, even if one is a visitor.
 - An unsettled shared name is treated like an unknown tag, even if each of its meanings would give
   the same verdict.
 - A tag in the wrong list fills no request, whether it's a theme among a story's fandoms or a fandom

@@ -105,6 +105,7 @@ fn Tags.add_relationship(
     (old @meanings).has(meaning) or spells_out(hierarchy, joined, meaning)
   }
 
+  visitors_homes = setting.homes_of_visitors(hierarchy, joined)
   var members = List<Character>()
   for at, typed in joined.parts {
     invariant if members.size == at {
@@ -115,7 +116,12 @@ fn Tags.add_relationship(
       any doubt in @doubts { joined.parts.has(doubt.typed) }
     }
 
-    candidates = setting.narrow(hierarchy.characters_named(typed))
+    // A visitor may have brought a namesake along, so the setting alone doesn't settle a name.
+    candidates = hierarchy.characters_named(typed).filter(named => {
+      named is :character(character)
+        and (setting.has(character) or visitors_homes.has(character.fandom))
+    })
+
     if candidates is [:character(member)] {
       members.push(member)
     } else {
@@ -163,6 +169,20 @@ fn Setting.allows(self, meaning: Meaning) -> Bool {
 
 fn Setting.has(self, character: Character) -> Bool {
   @fandoms.is_empty() or @fandoms.has(:fandom(character.fandom))
+}
+
+// Returns each fandom that a member may be from, if nobody in this setting has their name.
+fn Setting.homes_of_visitors(self, hierarchy: Hierarchy, joined: notation.Joined) -> Set<Text> {
+  var homes = Set<Text>()
+  for part in joined.parts {
+    namesakes = hierarchy.characters_named(part)
+    if namesakes.any(named => @allows(named)) { continue }
+    for named in namesakes {
+      if named is :character(visitor) { homes.add(visitor.fandom) }
+    }
+  }
+
+  homes
 }
 
 fn Setting.has_all_named(self, hierarchy: Hierarchy, joined: notation.Joined) -> Bool {

@@ -164,6 +164,35 @@ test "a nickname with one name in it is a doubt where that could be someone else
     == ["Doc?", "Sam? Sam (HL) | Sam (Starfall)"]
 }
 
+// Reads one tag where three fandoms each have a Sam, and two have a Kit.
+fn with_visitors(fandoms: List<Text>, typed: Str) -> List<Text> {
+  hierarchy = sample.hierarchy_from("""
+    \{"fandoms": [
+      \{"name": "A", "characters": [\{"name": "Sam"}, \{"name": "Jo"}]},
+      \{"name": "B", "characters": [\{"name": "Sam"}, \{"name": "Vega"}, \{"name": "Kit"}]},
+      \{"name": "C", "characters": [\{"name": "Sam"}]},
+      \{"name": "D", "characters": [\{"name": "Zed"}, \{"name": "Kit"}]}],
+     "relationships": [\{"name": "Sam (A)/Vega", "synonyms": ["Sam/Vega", "Samega", "Sam/Doc"]}]}
+    """)
+
+  read(hierarchy, fandoms, [typed]).summary(hierarchy)[fandoms.size..]
+}
+
+test "a shared name could be a visitor's castmate, but not someone from a third fandom" {
+  typed = each("Sam/Vega", "Vega & Sam", "Jo/Sam/Vega/Zed", "Sam/Sam (B)")
+  expect with_visitors(["A"], typed) == ["Sam? Sam (A) | Sam (B)"]
+  expect with_visitors(["A"], "Sam/Zed") == ["Sam (A)/Zed"]
+}
+
+test "a visitor never settles a shared name, and an unclear one may be from any of their fandoms" {
+  expect with_visitors(["D"], "Sam/Vega") == ["Sam? Sam (A) | Sam (B) | Sam (C)"]
+  expect with_visitors(["A"], "Sam/Kit") == ["Kit? Kit (B) | Kit (D)", "Sam? Sam (A) | Sam (B)"]
+}
+
+test "a nickname that isn't all names still says who is with a visitor" {
+  expect with_visitors(["A"], each("Samega", "Sam/Doc")) == ["Sam (A)/Vega"]
+}
+
 test "a nickname with no name in it means the same in any fandom" {
   expect among_namesakes([each("HL", "Starfall")], "Samira") == ["Mira (HL)/Sam (HL)"]
 }
