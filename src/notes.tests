@@ -1,6 +1,7 @@
 // What a note asks a writer to add, and what happens once they do.
 import json
-import ../exchange { Definitions, Exchange, Recipient, Request, Review, Setup, Story }
+import ../exchange { Exchange, Name, Recipient, Request, Review, Setup, Story }
+import ./hierarchy { CharacterEntry, Definitions, FandomEntry, ThemeEntry }
 
 data Case { hierarchy: Definitions, request: Request }
 
@@ -63,4 +64,120 @@ test "a name that would mean something else in the story is asked for as the req
 
   expect in_gothic(requested).needs(["Gothic"]) == "“{shown}”."
   expect in_gothic(requested).review(["Gothic"], [shown]).verdict == :accept
+}
+
+// Hierarchies whose names are easily taken for each other, or for relationships.
+
+table Word    | typed: Str {
+  ann         | "Ann"
+  bo          | "Bo"
+  cy          | "Cy"
+  ann_with_bo | "Ann/Bo"
+  bo_with_cy  | "Bo/Cy"
+  ann_and_bo  | "Ann & Bo"
+  ann_of_sea  | "Ann (Sea)"
+  frown       | "Cy :("
+  smile       | "Bo :)"
+}
+
+table Show | typed: Str {
+  sea      | "Sea"
+  sky      | "Sky"
+  odd      | "Up) Down/Out"
+}
+
+// A character in that show, or else a theme.
+data Entry { show: Show?, name: Word, synonym: Word?, other_synonym: Word? }
+type Entries = List<Entry> where 2 <= it.size <= 6
+
+fn Entry.synonyms(self) -> List<Name> {
+  [@synonym, @other_synonym].filter_map(word => word.map(each => Name(each.typed)))
+}
+
+fn Entry.spellings(self) -> List<Text> {
+  bare: List<Text> = [@name.typed] + @synonyms().map(synonym => "{synonym}")
+  show = @show else return bare
+  bare + bare.map(name => "{name} ({show.name})")
+}
+
+fn definitions_of(entries: [Entry]) -> Definitions {
+  Definitions {
+    fandoms: Show.all.map(show => FandomEntry {
+      name: show.typed,
+      synonyms: [show.name],
+      characters: entries.filter(entry => entry.show == show).map(entry => {
+        CharacterEntry { name: entry.name.typed, synonyms: entry.synonyms() }
+      }),
+    }),
+    themes: entries.filter(entry => entry.show is none).map(entry => {
+      ThemeEntry { name: entry.name.typed, synonyms: entry.synonyms() }
+    }),
+  }
+}
+
+// Leaves out each entry that would get the setup refused.
+fn loadable(entries: [Entry]) -> List<Entry> {
+  var kept = List<Entry>()
+  for entry in entries {
+    _ = Hierarchy(definitions_of(kept + [entry])) catch _ { continue }
+    kept.push(entry)
+  }
+
+  kept
+}
+
+// Every spelling alone, and one way to write each relationship between two entries.
+fn tags_among(entries: [Entry], pick: u8) -> List<Text> {
+  var tags = entries.flat_map(entry => entry.spellings())
+  for at, entry in entries {
+    for other in entries[at..] {
+      first = entry.spellings()[Int(pick) % entry.spellings().size]
+      second = other.spellings()[Int(pick) / 6 % other.spellings().size]
+      tags.append(["{first}/{second}", "{first} & {second}"])
+    }
+  }
+
+  tags
+}
+
+// Adds each name that the note asks for, knowing only which names are fandoms'.
+fn Story.following(self, note: Str) -> Story {
+  var story = copy self
+  (_, some(rest)) = note.cut_text("still needs ") else return story
+  for piece in rest.lines()[0].split_text("”") {
+    (_, some(name)) = piece.cut_text("“") else continue
+    if Show.all.any(show => show.typed == name) {
+      story.fandoms.push(name)
+    } else {
+      story.tags.push(name)
+    }
+  }
+
+  story
+}
+
+test "a writer who adds what the note asks for isn't sent back" (entries: Entries, pick: u8) {
+  listed = loadable(entries)
+  settings: List<List<Text>> = [[], ["Sea"], ["Sky"], ["odd"], ["Sea", "Sky"]]
+  var recipients = List<Recipient>()
+  for tag in tags_among(listed, pick) {
+    for fandoms in settings {
+      requests: List<Request> = [Request { fandoms, tags: [tag] }]
+      recipients.push(Recipient { name: Name("{recipients.size}"), requests, unwanted: [] })
+    }
+  }
+
+  checker = Exchange(Setup { min_words: 1, hierarchy: definitions_of(listed), recipients })
+  for recipient in recipients {
+    for fandoms in settings {
+      story = Story { writer: "Quill", recipient: recipient.name, words: 1, fandoms, tags: [] }
+      note = checker.check(story).note_for_writer
+      revised = story.following(note)
+      for again in [revised, Story { ..revised, fandoms: recipient.requests[0].fandoms }] {
+        review = checker.check(again)
+        expect review.verdict is not :revise
+        expect not review.note_for_writer.contains("isn't in the tag hierarchy")
+      }
+    }
+  }
 }
