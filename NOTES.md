@@ -43,6 +43,11 @@ None.
 - Every sign of a relationship's kind splits it, so "Jekyll/Hyde/Mina" is three people if all three
   names are known, and is otherwise unclear. A character called "Jekyll/Hyde" needs a synonym to be
   in a relationship.
+- Wherever a relationship is shown, a member whose main name would be misread there goes by their
+  first synonym that works, in their main name's place. That's a name with a /, one with an & in a
+  friendship, or one with a stray parenthesis that would pair up with another member's. A shared
+  synonym has its fandom added, as a main name does. One is passed over if it's shared within that
+  fandom, or, unless it's the last, if the whole tag would then spell a theme or a character.
 - A character may appear twice in a relationship, so "Sam/Sam/Jo" isn't "Sam/Jo". An unwanted
   "Sam/Sam" only excludes a romance that has Sam at least twice, so it doesn't exclude
   "Jo/Mira/Sam".

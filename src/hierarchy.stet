@@ -87,6 +87,7 @@ pub type Hierarchy {
   fandoms: Index = Index {},
   tags: Index = Index {},
   characters: Index = Index {},  // They're in `tags` too.
+  synonyms: Map<Character, List<Name>> = Map(),
   broader: Map<Text, List<Text>> = Map(),
   bond_themes: Map<Bond, List<Text>> = Map(),
 }
@@ -115,13 +116,47 @@ pub fn Hierarchy.is_character(self, typed: Str) -> Bool { not @characters_named(
 pub fn Hierarchy.label(self, meaning: Meaning) -> Text {
   match meaning {
     :fandom(name) | :theme(name) => name
-    :character(Character { name, fandom }) => {
-      if @tags_named(name).size == 1 { name } else { with_fandom(name, fandom) }
-    }
-    :relationship(relationship) => {
-      relationship.members.map(member => @label(:character(member))).join(relationship.bond.sign)
-    }
+    :character(character) => @qualified(character.name, character)
+    :relationship(relationship) => @member_labels(relationship).join(relationship.bond.sign)
   }
+}
+
+fn Hierarchy.qualified(self, name: Str, character: Character) -> Text {
+  if @tags_named(name).size == 1 { name } else { with_fandom(name, character.fandom) }
+}
+
+// Returns the members' main names, with a synonym in place of each that would be misread.
+fn Hierarchy.member_labels(self, relationship: Relationship) -> List<Text> {
+  main_names = relationship.members.map(member => @qualified(member.name, member))
+  if notation.can_join(main_names, relationship.bond) { return main_names }
+
+  // A stray ( is only misread beside a stray ). So the signs are replaced first, and if that isn't
+  // enough, either kind of stray as well.
+  for neighbor in ["", ")", "("] {
+    var labels = copy main_names
+    for at, member in relationship.members {
+      if notation.can_join([labels[at], neighbor], relationship.bond) { continue }
+      for synonym in @clear_synonyms(member) {
+        if not notation.can_join([synonym, neighbor], relationship.bond) { continue }
+        labels[at] = synonym
+
+        // Try the next if the whole tag is now a theme's name, or a character's.
+        listed = @tags_named(labels.join(relationship.bond.sign))
+        if listed.all(meaning => meaning is :relationship(_)) { break }
+      }
+    }
+
+    if notation.can_join(labels, relationship.bond) { return labels }
+  }
+
+  main_names
+}
+
+// Returns the synonyms that can only mean this character, once any shared one has their fandom.
+fn Hierarchy.clear_synonyms(self, character: Character) -> List<Text> {
+  (@synonyms.get(character) else [])
+    .map(synonym => @qualified(synonym, character))
+    .filter(name => @characters_named(name) == [:character(character)])
 }
 
 // Whether having `narrow` means having `broad`, in one step. A relationship implies its members,
@@ -199,14 +234,15 @@ fn Hierarchy.add_characters(edit self, fandom: FandomEntry) {
 
   check_main_names(fandom.characters.map(entry => entry.spellings()))
   for entry in fandom.characters {
-    character = Meaning.character(Character { name: entry.name, fandom: fandom.name })
+    character = Character { name: entry.name, fandom: fandom.name }
     var spellings = entry.spellings()
     for fandom_name in fandom.spellings() {
       spellings.append(entry.spellings().map(name => with_fandom(name, fandom_name)))
     }
 
-    @tags.add(spellings, character)
-    @characters.add(spellings, character)
+    @tags.add(spellings, :character(character))
+    @characters.add(spellings, :character(character))
+    if not entry.synonyms.is_empty() { @synonyms[character] = entry.synonyms }
   }
 }
 

@@ -17,6 +17,13 @@ pub fn tag_key(typed: Str) -> Text {
   joined.parts.map(part => names.key(part)).join(joined.bond.sign)
 }
 
+// Whether a tag that joins these names would be split into just them again.
+pub fn can_join(parts: [Text], bond: Bond) -> Bool {
+  split(parts.join(bond.sign)) is some(joined)
+    and joined.bond == bond
+    and joined.parts.sorted() == parts.map(part => names.tidy(part)).sorted()
+}
+
 fn split_at(typed: Str, sign: u8, bond: Bond) -> Joined? {
   cuts = find_signs(typed, sign)
   if cuts.is_empty() { return none }
@@ -59,3 +66,4 @@ expect tag_key("Sam/Mira") == tag_key("MIRA / Sam") and tag_key("Sam/Mira") != t
 expect split("Sad :(/Jo (A/B)") == Joined { bond: :romance, parts: ["Jo (A/B)", "Sad :("] }
 expect split("Happy :)/Jo") == Joined { bond: :romance, parts: ["Happy :)", "Jo"] }
 expect split("Happy :)/Sad :(") is none
+expect can_join(["Jo", "Salt & Pepper"], :romance) and not can_join(["Jo", "A/B"], :friendship)
