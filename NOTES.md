@@ -24,6 +24,7 @@ None.
 11. The checker never guesses which namesake a pairing means. On a story, in a request or in either
     kind of list, a shared name in a relationship is unclear if another member comes from outside
     the fandoms that would settle it, and that member's fandom has someone of that name too.
+12. Once I add what a note asks for, I'm never sent back for lack of it.
 
 ## Other rules
 - Tags and members' names are compared without regard to case, extra spaces, invisible characters or
@@ -80,6 +81,9 @@ None.
   can't fill, so it excuses nothing on the recipient's list.
 - If a story can't fill any request, its writer hears what each one still needs, then each entry that
   bars it in the list's order, and at the end the story's unclear tags.
+- What's still needed goes by its main name. If that would be taken for something else, or not be
+  understood, in the request's fandoms or in those and the story's, it's spelled as the request has
+  it. A name that would only be unclear there is kept, so a story that adds it goes to the moderator.
 - A fault that's certain means "revise", even if there are questions too. The moderator still sees
   those.
 - A story that goes to the moderator brings the questions about the list of each request that it

@@ -96,6 +96,8 @@ fn read_wishes(known: Hierarchy, recipient: Recipient) -> Wishes {
     wanted = tags.read(known, request.fandoms, request.tags)
     result.requests[at].wanted == wanted
       and result.requests[at].unwanted == tags.read_unwanted(known, [wanted], request.unwanted)
+      and result.requests[at].typed_fandoms == request.fandoms
+      and result.requests[at].typed_tags == request.tags
   }
 
   claim result.unwanted
@@ -109,7 +111,7 @@ fn read_wishes(known: Hierarchy, recipient: Recipient) -> Wishes {
 fn read_wish(known: Hierarchy, request: Request) -> Wish {
   wanted = tags.read(known, request.fandoms, request.tags)
   unwanted = tags.read_unwanted(known, [wanted], request.unwanted)
-  Wish { wanted, unwanted }
+  Wish { wanted, unwanted, typed_fandoms: request.fandoms, typed_tags: request.tags }
 }
 
 pub fn Exchange.check(self, story: Story) -> Review {
@@ -144,7 +146,7 @@ pub fn Exchange.check(self, story: Story) -> Review {
   findings = judge.examine(@hierarchy, @min_words, wishes, gift)
   Review {
     verdict: findings.verdict(),
-    note_for_writer: notes.for_writer(@hierarchy, gift, findings),
+    note_for_writer: notes.for_writer(@hierarchy, wishes.requests, gift, findings),
     questions_for_moderator: notes.for_moderator(@hierarchy, findings),
     message_for_recipient: findings.accepted_for()
       .map(at => { @announce(wishes.requests[at].wanted, story) }),

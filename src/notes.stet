@@ -1,14 +1,15 @@
 // Puts findings into words for the writer and for the moderator. Neither is for the recipient.
 import ./hierarchy { Hierarchy }
-import ./judge { Fault, Findings, Gift, Question, Shortfall }
+import ./judge { Fault, Findings, Gift, Question, Shortfall, Wish }
 import ./meaning { Meaning }
 import ./names
+import ./notation
 import ./tags { Doubt }
 
-pub fn for_writer(hierarchy: Hierarchy, gift: Gift, findings: Findings) -> Text {
+pub fn for_writer(hierarchy: Hierarchy, requests: [Wish], gift: Gift, findings: Findings) -> Text {
   var lines: List<Text> = [opening(findings)]
   for fault in findings.faults {
-    for sentence in describe_fault(hierarchy, gift, fault) { lines.push("- {sentence}") }
+    for sentence in describe_fault(hierarchy, requests, gift, fault) { lines.push("- {sentence}") }
   }
 
   // An unclear tag may be why something seems to be missing. The other questions are about the
@@ -45,7 +46,7 @@ fn opening(findings: Findings) -> Text {
   }
 }
 
-fn describe_fault(hierarchy: Hierarchy, gift: Gift, fault: Fault) -> List<Text> {
+fn describe_fault(hierarchy: Hierarchy, requests: [Wish], gift: Gift, fault: Fault) -> List<Text> {
   match fault {
     :too_short(words, min_words) => {
       ["It has {word_count(words)}, and needs at least {min_words.with_commas()}."]
@@ -56,7 +57,7 @@ fn describe_fault(hierarchy: Hierarchy, gift: Gift, fault: Fault) -> List<Text> 
         "Your recipient doesn't want {what}. Take it out of the story, and not just out of the tags.",
       ]
     }
-    :unfilled(shortfalls) => describe_unfilled(hierarchy, gift, shortfalls)
+    :unfilled(shortfalls) => describe_unfilled(hierarchy, requests, gift, shortfalls)
   }
 }
 
@@ -74,7 +75,12 @@ fn describe_dislike(hierarchy: Hierarchy, gift: Gift, dislike: Meaning) -> Text 
   text
 }
 
-fn describe_unfilled(hierarchy: Hierarchy, gift: Gift, shortfalls: [Shortfall]) -> List<Text> {
+fn describe_unfilled(
+  hierarchy: Hierarchy,
+  requests: [Wish],
+  gift: Gift,
+  shortfalls: [Shortfall],
+) -> List<Text> {
   var sentences = List<Text>()
   if shortfalls.size > 1 {
     sentences.push("It has to fill one whole request. Any of these will do.")
@@ -83,9 +89,9 @@ fn describe_unfilled(hierarchy: Hierarchy, gift: Gift, shortfalls: [Shortfall]) 
   for at, shortfall in shortfalls {
     if not shortfall.missing.is_empty() {
       hints = shortfall.missing.filter_map(wanted => near_miss(hierarchy, gift, wanted))
-      sentences.push(
-        "Request {at + 1} still needs {list(hierarchy, shortfall.missing, "and")}.{hints.join("")}"
-      )
+      needs =
+        shortfall.missing.map(wanted => quote(name_to_add(hierarchy, requests[at], gift, wanted)))
+      sentences.push("Request {at + 1} still needs {join(needs, "and")}.{hints.join("")}")
     }
 
     for dislike in shortfall.barred_by {
@@ -94,6 +100,30 @@ fn describe_unfilled(hierarchy: Hierarchy, gift: Gift, shortfalls: [Shortfall]) 
   }
 
   sentences
+}
+
+// Returns the usual name for something that's missing, unless it would be misread once the writer
+// has added the request's fandoms, or changed to them. Then it's the request's own spelling, which
+// more fandoms can make unclear, but can't give another meaning.
+fn name_to_add(hierarchy: Hierarchy, request: Wish, gift: Gift, wanted: Meaning) -> Text {
+  label = hierarchy.label(wanted)
+  if wanted is :fandom(_) { return label }
+
+  requested = request.wanted.fandoms()
+  settings = [requested, requested + gift.tags.fandoms()]
+  if not settings.any(fandoms => tags.is_misread(hierarchy, fandoms, label, wanted)) {
+    return label
+  }
+
+  typed = request.typed_tags.first_where(tag => {
+    tags.read(hierarchy, request.typed_fandoms, [tag]).meanings.has(wanted)
+  }) else panic("all that a request wants was read from one of its tags")
+
+  if wanted is :relationship(_) and notation.split(typed) is some(joined) {
+    return joined.parts.join(joined.bond.sign)
+  }
+
+  typed
 }
 
 // Points out a relationship between the right people that has the wrong bond.
@@ -150,13 +180,17 @@ table kind_of(meaning: Meaning) -> Str {
 
 // Lists meanings as in “A”, “B” and “C”.
 fn list(hierarchy: Hierarchy, meanings: [Meaning], conjunction: Str) -> Text {
+  join(meanings.map(meaning => quote(hierarchy.label(meaning))), conjunction)
+}
+
+fn join(items: [Text], conjunction: Str) -> Text {
   var text = ""
-  for at, meaning in meanings {
+  for at, item in items {
     if at > 0 {
-      text.add(if at == meanings.size - 1 { " {conjunction} " } else { ", " })
+      text.add(if at == items.size - 1 { " {conjunction} " } else { ", " })
     }
 
-    text.add(quote(hierarchy.label(meaning)))
+    text.add(item)
   }
 
   text
