@@ -66,6 +66,35 @@ test "a name that would mean something else in the story is asked for as the req
   expect in_gothic(requested).review(["Gothic"], [shown]).verdict == :accept
 }
 
+// Each of these fandoms is named after something else.
+const eponyms_json: [u8] = embed "../test/eponyms.json"
+
+fn among_eponyms(fandom: Text, tags: List<Text>) -> Case {
+  Case {
+    hierarchy: json.decode_strict<Definitions>(eponyms_json),
+    request: Request { fandoms: [fandom], tags },
+  }
+}
+
+test "a name that's both a fandom's and a character's has its kind first" {
+  expect among_eponyms("Merlin", ["Arthur"]).needs([], ["Merlin", "Arthur"])
+    == "the fandom “Merlin”."
+
+  both = among_eponyms("Merlin", ["Merlin", "Arthur"])
+  expect both.needs(["Merlin"], ["Arthur"]) == "the character “Merlin”."
+  expect both.needs([]) == "the fandom “Merlin”, the character “Merlin” and “Arthur”."
+}
+
+test "so has a theme's or a relationship's" {
+  expect among_eponyms("Angel", ["Angel"]).needs([]) == "the fandom “Angel” and the theme “Angel”."
+  expect among_eponyms("Rizzoli & Isles", ["Rizzoli & Isles", "Rizzoli/Isles"]).needs([])
+    == "the fandom “Rizzoli & Isles”, the relationship “Isles & Rizzoli” and “Isles/Rizzoli”."
+}
+
+test "a synonym makes a name another kind's too, but only the name that's shown counts" {
+  expect among_eponyms("Buffy", ["Buffy"]).needs([]) == "“The Slayer” and the character “Buffy”."
+}
+
 // Hierarchies whose names are easily taken for each other, or for relationships.
 
 table Word    | typed: Str {
