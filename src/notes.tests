@@ -107,11 +107,12 @@ table Word    | typed: Str {
   ann_of_sea  | "Ann (Sea)"
   frown       | "Cy :("
   smile       | "Bo :)"
+  sea         | "Sea"
 }
 
 table Show | typed: Str {
   sea      | "Sea"
-  sky      | "Sky"
+  sky      | "Ann & Bo"
   odd      | "Up) Down/Out"
 }
 
@@ -169,25 +170,33 @@ fn tags_among(entries: [Entry], pick: u8) -> List<Text> {
   tags
 }
 
-// Adds each name that the note asks for, knowing only which names are fandoms'.
-fn Story.following(self, note: Str) -> Story {
+// Adds each name that the note asks for. If the note doesn't give its kind, it goes in whichever
+// list would take it. If both would, `is_for_fandoms` is the writer's guess.
+fn Story.following(self, note: Str, known: Hierarchy, is_for_fandoms: Bool) -> Story {
   var story = copy self
   (_, some(rest)) = note.cut_text("still needs ") else return story
   for piece in rest.lines()[0].split_text("”") {
-    (_, some(name)) = piece.cut_text("“") else continue
-    if Show.all.any(show => show.typed == name) {
-      story.fandoms.push(name)
+    (before, some(name)) = piece.cut_text("“") else continue
+    is_fandom = if before.contains("the ") {
+      before.ends_with("the fandom ")
     } else {
-      story.tags.push(name)
+      not known.fandoms_named(name).is_empty()
+        and (is_for_fandoms or tags.read(known, [], [name]).meanings.is_empty())
     }
+
+    if is_fandom { story.fandoms.push(name) } else { story.tags.push(name) }
   }
 
   story
 }
 
-test "a writer who adds what the note asks for isn't sent back" (entries: Entries, pick: u8) {
+test "a writer who adds what the note asks for isn't sent back" (
+  entries: Entries,
+  pick: u8,
+  guess: Bool,
+) {
   listed = loadable(entries)
-  settings: List<List<Text>> = [[], ["Sea"], ["Sky"], ["odd"], ["Sea", "Sky"]]
+  settings: List<List<Text>> = [[], ["Sea"], ["sky"], ["odd"], ["Sea", "sky"]]
   var recipients = List<Recipient>()
   for tag in tags_among(listed, pick) {
     for fandoms in settings {
@@ -196,12 +205,13 @@ test "a writer who adds what the note asks for isn't sent back" (entries: Entrie
     }
   }
 
+  known = Hierarchy(definitions_of(listed))
   checker = Exchange(Setup { min_words: 1, hierarchy: definitions_of(listed), recipients })
   for recipient in recipients {
     for fandoms in settings {
       story = Story { writer: "Quill", recipient: recipient.name, words: 1, fandoms, tags: [] }
       note = checker.check(story).note_for_writer
-      revised = story.following(note)
+      revised = story.following(note, known, guess)
       for again in [revised, Story { ..revised, fandoms: recipient.requests[0].fandoms }] {
         review = checker.check(again)
         expect review.verdict is not :revise
