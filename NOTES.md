@@ -84,6 +84,9 @@ None.
 - What's still needed goes by its main name. If that would be taken for something else, or not be
   understood, in the request's fandoms or in those and the story's, it's spelled as the request has
   it. A name that would only be unclear there is kept, so a story that adds it goes to the moderator.
+- If the name that's still needed is both a fandom's and something else's, its kind comes first, as
+  in `the fandom “Merlin”`. A synonym counts, and so does a relationship that the name spells out,
+  such as "Rizzoli & Isles".
 - A fault that's certain means "revise", even if there are questions too. The moderator still sees
   those.
 - A story that goes to the moderator brings the questions about the list of each request that it

@@ -39,7 +39,7 @@ test "a writer hears all that has to change at once" {
     - It has 1 word, and needs at least 1,000.
     - Your recipient doesn't want “Character Death”, which includes “Lost Overboard” and “Drowning”. Take it out of the story, and not just out of the tags.
     - It has to fill one whole request. Any of these will do.
-    - Request 1 still needs “Starfall”, “Sam (Starfall)” and “Fluff”.
+    - Request 1 still needs the fandom “Starfall”, “Sam (Starfall)” and “Fluff”.
     - Request 2 still needs “Mira Holt & Sam Reyes”. “Mira Holt/Sam Reyes” is a romance, not a friendship.
     """
 }

@@ -89,8 +89,13 @@ fn describe_unfilled(
   for at, shortfall in shortfalls {
     if not shortfall.missing.is_empty() {
       hints = shortfall.missing.filter_map(wanted => near_miss(hierarchy, gift, wanted))
-      needs =
-        shortfall.missing.map(wanted => quote(name_to_add(hierarchy, requests[at], gift, wanted)))
+      needs = shortfall.missing.map(
+        wanted => describe_need(
+          hierarchy,
+          name_to_add(hierarchy, requests[at], gift, wanted),
+          wanted,
+        )
+      )
       sentences.push("Request {at + 1} still needs {join(needs, "and")}.{hints.join("")}")
     }
 
@@ -100,6 +105,20 @@ fn describe_unfilled(
   }
 
   sentences
+}
+
+// A name that either of a story's lists would take has its kind first, to say which it goes in.
+fn describe_need(hierarchy: Hierarchy, name: Str, wanted: Meaning) -> Text {
+  fits_both_lists = not hierarchy.fandoms_named(name).is_empty()
+    and (wanted is not :fandom(_) or could_be_tag(hierarchy, name))
+  if fits_both_lists { "the {kind_of(wanted)} {quote(name)}" } else { quote(name) }
+}
+
+// A relationship doesn't have to be listed, so long as its members are.
+fn could_be_tag(hierarchy: Hierarchy, name: Str) -> Bool {
+  not hierarchy.tags_named(name).is_empty()
+    or (notation.split(name) is some(joined)
+      and joined.parts.all(part => hierarchy.is_character(part)))
 }
 
 // Returns the usual name for something that's missing, unless it would be misread once the writer
