@@ -2,6 +2,7 @@
 import json
 import ../exchange { Exchange, Name, Recipient, Request, Review, Setup, Story }
 import ./hierarchy { CharacterEntry, Definitions, FandomEntry, ThemeEntry }
+import ./sample { gothic_json }
 
 data Case { hierarchy: Definitions, request: Request }
 
@@ -15,8 +16,6 @@ fn Case.review(self, fandoms: List<Text>, tags: List<Text>) -> Review {
 fn Case.needs(self, fandoms: List<Text>, tags: List<Text> = []) -> Text {
   @review(fandoms, tags).note_for_writer.lines()[1].trim_prefix("- Request 1 still needs ")
 }
-
-const gothic_json: [u8] = embed "../test/gothic.json"
 
 fn in_gothic(tag: Text) -> Case {
   Case {
