@@ -30,6 +30,9 @@ None.
 - Tags and members' names are compared without regard to case, extra spaces, invisible characters or
   whether an apostrophe is curly. I, i, İ and ı are one letter. Accents count, and so do a missing
   space and full-width forms.
+- Extra spaces in the hierarchy's names and synonyms change no verdict, note, question or message.
+  Those are spaces of any kind at either end, and all but one between two words. So one within a
+  name still counts, and "Sam (Starfall )" is unknown.
 - Blank tags are ignored. A blank name in the hierarchy, or for a writer or a listed recipient, is
   refused.
 - A theme or a character may have a / or an & in its name, such as "Hurt/Comfort", and the order of

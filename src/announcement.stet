@@ -41,9 +41,7 @@ pub fn tidy_title(typed: Str) -> Text {
     if c.is_space() or not is_control(c) { safe.push_char(c) }
   }
 
-  // Unlike `names.tidy`, this drops a word that's all invisible, which would show as an extra
-  // space.
-  unicode.words(safe).filter(word => not names.is_blank(word)).join(" ")
+  names.as_shown(safe)
 }
 
 // Unicode's category Cc, and its property Bidi_Control.

@@ -87,7 +87,7 @@ pub type Hierarchy {
   fandoms: Index = Index {},
   tags: Index = Index {},
   characters: Index = Index {},  // They're in `tags` too.
-  synonyms: Map<Character, List<Name>> = Map(),
+  synonyms: Map<Character, List<Text>> = Map(),
   broader: Map<Text, List<Text>> = Map(),
   bond_themes: Map<Bond, List<Text>> = Map(),
 }
@@ -115,7 +115,8 @@ pub fn Hierarchy.is_character(self, typed: Str) -> Bool { not @characters_named(
 // Returns the name to show people. A character's has its fandom too, if the name alone is shared.
 pub fn Hierarchy.label(self, meaning: Meaning) -> Text {
   match meaning {
-    :fandom(name) | :theme(name) => name
+    :fandom(name) => name
+    :theme(name) => names.as_shown(name)
     :character(character) => @qualified(character.name, character)
     :relationship(relationship) => @member_labels(relationship).join(relationship.bond.sign)
   }
@@ -223,7 +224,7 @@ fn Hierarchy.add_fandoms(edit self, fandoms: [FandomEntry]) {
 
   check_main_names(fandoms.map(fandom => fandom.spellings()))
   for fandom in fandoms {
-    @fandoms.add(fandom.spellings(), :fandom(fandom.name))
+    @fandoms.add(fandom.spellings(), :fandom(names.as_shown(fandom.name)))
     @add_characters(fandom)
   }
 }
@@ -233,16 +234,19 @@ fn Hierarchy.add_characters(edit self, fandom: FandomEntry) {
   claim if (old self).has_no_themes() { @has_no_themes() }
 
   check_main_names(fandom.characters.map(entry => entry.spellings()))
+  fandom_names = fandom.spellings().map(typed => names.as_shown(typed))
   for entry in fandom.characters {
-    character = Character { name: entry.name, fandom: fandom.name }
+    character = Character { name: names.as_shown(entry.name), fandom: fandom_names[0] }
     var spellings = entry.spellings()
-    for fandom_name in fandom.spellings() {
+    for fandom_name in fandom_names {
       spellings.append(entry.spellings().map(name => with_fandom(name, fandom_name)))
     }
 
     @tags.add(spellings, :character(character))
     @characters.add(spellings, :character(character))
-    if not entry.synonyms.is_empty() { @synonyms[character] = entry.synonyms }
+    if not entry.synonyms.is_empty() {
+      @synonyms[character] = entry.synonyms.map(typed => names.as_shown(typed))
+    }
   }
 }
 

@@ -1,5 +1,6 @@
 // What a tag stands for, however it was spelled. Everything here is identified by the main name
-// that the moderator gave it.
+// that the moderator gave it. A fandom's or a character's has lost any extra spaces, since it's
+// sorted, and joined to other names.
 
 pub type Meaning = fandom(Text) | character(Character) | relationship(Relationship) | theme(Text)
 

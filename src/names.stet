@@ -68,6 +68,11 @@ fn unstyled(c: Char) -> Char? { styled_alphabets.find(c).map(at => Char(u8('a' +
 // Puts the text on one line, with single spaces.
 pub fn tidy(typed: Str) -> Text { unicode.words(typed).join(" ") }
 
+// Like `tidy`, but it also drops a word that's all invisible, which would show as an extra space.
+pub fn as_shown(typed: Str) -> Text {
+  unicode.words(typed).filter(word => not is_blank(word)).join(" ")
+}
+
 expect key("  Found\u{a0} FAMILY\n") == "found family"
 expect key("Ship’s Cat") == key("ship's cat")
 expect key("Zoe\u{308}") == key("ZOË") and key("Zoë") != key("Zoe")
