@@ -114,23 +114,16 @@ fn Tags.add_relationship(
     (old @meanings).has(meaning) or spells_out(hierarchy, joined, meaning)
   }
 
-  visitors_homes = setting.homes_of_visitors(hierarchy, joined)
+  choices = setting.narrow_members(hierarchy, joined.parts)
   var members = List<Character>()
   for at, typed in joined.parts {
     invariant if members.size == at {
-      every i in 0..at {
-        hierarchy.characters_named(joined.parts[i]).has(:character(members[i]))
-      }
+      every i in 0..at { choices[i] == [:character(members[i])] }
     } else {
       any doubt in @doubts { joined.parts.has(doubt.typed) }
     }
 
-    // A visitor may have brought a namesake along, so the setting alone doesn't settle a name.
-    candidates = hierarchy.characters_named(typed).filter(named => {
-      named is :character(character)
-        and (setting.has(character) or visitors_homes.has(character.fandom))
-    })
-
+    candidates = choices[at]
     if candidates is [:character(member)] {
       members.push(member)
     } else {
@@ -180,18 +173,33 @@ fn Setting.has(self, character: Character) -> Bool {
   @fandoms.is_empty() or @fandoms.has(:fandom(character.fandom))
 }
 
-// Returns each fandom that a member may be from, if nobody in this setting has their name.
-fn Setting.homes_of_visitors(self, hierarchy: Hierarchy, joined: notation.Joined) -> Set<Text> {
-  var homes = Set<Text>()
-  for part in joined.parts {
-    namesakes = hierarchy.characters_named(part)
-    if namesakes.any(named => @allows(named)) { continue }
-    for named in namesakes {
-      if named is :character(visitor) { homes.add(visitor.fandom) }
+// Returns who each of a relationship's names could mean. If a member is visiting from another
+// fandom, a namesake from there is as likely as one from this setting.
+fn Setting.narrow_members(self, hierarchy: Hierarchy, parts: [Text]) -> List<List<Meaning>> {
+  claim result.size == parts.size
+  claim every at, choices in result {
+    every choice in choices { hierarchy.characters_named(parts[at]).has(choice) }
+  }
+
+  claim every at, part in parts {
+    every named in hierarchy.characters_named(part) {
+      if any choices in result {
+        any choice in choices { are_castmates(choice, named) }
+      } {
+        result[at].has(named)
+      }
     }
   }
 
-  homes
+  narrowed = parts.map(part => @narrow(hierarchy.characters_named(part)))
+  if narrowed.all(choices => choices.all(choice => @allows(choice))) { return narrowed }
+
+  homes = Set.of(narrowed.flat_map(choices => choices.map(choice => home_of(choice))))
+  parts.map(part => hierarchy.characters_named(part).filter(named => homes.has(home_of(named))))
+}
+
+fn home_of(meaning: Meaning) -> Text? {
+  if meaning is :character(character) { character.fandom } else { none }
 }
 
 fn Setting.has_all_named(self, hierarchy: Hierarchy, joined: notation.Joined) -> Bool {
@@ -283,6 +291,10 @@ spec fn is_in_cast(hierarchy: Hierarchy, fandoms: [Text], name: Str) -> Bool {
         and hierarchy.fandoms_named(typed).has(:fandom(character.fandom))
     }
   }
+}
+
+spec fn are_castmates(one: Meaning, other: Meaning) -> Bool {
+  one is :character(first) and other is :character(second) and first.fandom == second.fandom
 }
 
 spec fn Tags.doubts_about(self, typed: Str) -> Bool {
