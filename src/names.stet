@@ -69,9 +69,9 @@ fn unstyled(c: Char) -> Char? { styled_alphabets.find(c).map(at => Char(u8('a' +
 pub fn tidy(typed: Str) -> Text { unicode.words(typed).join(" ") }
 
 // Like `tidy`, but it also drops a word that's all invisible, which would show as an extra space.
-pub fn as_shown(typed: Str) -> Text {
-  unicode.words(typed).filter(word => not is_blank(word)).join(" ")
-}
+pub fn as_shown(typed: Str) -> Text { unicode.words(typed).filter(word => shows(word)).join(" ") }
+
+fn shows(word: Str) -> Bool { word.chars.any(c => not unicode.is_default_ignorable(c)) }
 
 expect key("  Found\u{a0} FAMILY\n") == "found family"
 expect key("Ship’s Cat") == key("ship's cat")

@@ -89,13 +89,10 @@ fn describe_unfilled(
   for at, shortfall in shortfalls {
     if not shortfall.missing.is_empty() {
       hints = shortfall.missing.filter_map(wanted => near_miss(hierarchy, gift, wanted))
-      needs = shortfall.missing.map(
-        wanted => describe_need(
-          hierarchy,
-          name_to_add(hierarchy, requests[at], gift, wanted),
-          wanted,
-        )
-      )
+      needs = shortfall.missing.map(wanted => {
+        describe_need(hierarchy, name_to_add(hierarchy, requests[at], gift, wanted), wanted)
+      })
+
       sentences.push("Request {at + 1} still needs {join(needs, "and")}.{hints.join("")}")
     }
 
