@@ -21,6 +21,16 @@ It sees tags, titles and word counts, and not the stories themselves.
 The first run prints [example/report.txt](example/report.txt). A report pairs writers with
 recipients, so keep it to yourself, and pass on each note or message separately.
 
+Three things for moderators to watch:
+
+- **A request that's all blank accepts a story in any fandom,** and the other requests' lists don't
+  bind it. Remove the unused rows of a sign-up form.
+- **"Its request calls for it" can cover tags that nobody requested.** If someone requests
+  "Drowning" and doesn't want "Character Death", a story that also has "Murder" raises just the same
+  question. Read the story's tags before you approve it.
+- **Check a story again once its questions are settled.** An unclear tag can hide something
+  unwanted, and the question won't mention that.
+
 It exits with 0 whatever the verdicts, 1 for a mistake in a file, 2 for a wrong argument or a file
 that can't be read, 3 if output was lost, and 141 if a pipe's reader went away.
 
@@ -57,13 +67,33 @@ request's binds that request alone, on top of it.
 - A shared name means the character from the story's or the request's own fandoms, or in a
   recipient's list, from those of all their requests. If that doesn't settle it, write
   `Sam (Starfall)`. Listing `Sam/Mira` as one pair's nickname doesn't change that.
+- In a relationship, a shared name is also unclear if another member is visiting from a fandom that
+  has someone of that name too. So in Harbor Lights, `Sam/Vega` goes to the moderator, while
+  `Sam Reyes/Vega` is clear, and so are `Sam` and `Vega` tagged separately.
+- A character called `Jekyll/Hyde` needs a synonym to be in a relationship, and is shown by it
+  there, as in `Jekyll/Mina`.
 
 A `title` isn't a tag, and only shows in the recipient's message, on one line:
 
     Your gift is ready: “The Long Tide”, a story of 2,400 words, set in Harbor Lights.
 
-It's left out if it's blank, or if the message would then have the writer's name, even within a
-word. Only the whole name in `writer` is looked for, so watch for titles that hint at their writers.
+It first loses its direction marks, and any control characters that aren't spacing. It's left out if
+it's then blank, or if the message would have the writer's name, even within a word. It's also left
+out if the title itself has the name's letters and digits, whatever their case, accents, spacing,
+punctuation or style. So Zoë loses “From Zoe”, and quill_feather loses “By Ｑｕｉｌｌ Feather”.
+
+Read a title before you pass it on, because the check still misses:
+
+- part of the name, initials, a nickname or a hint, such as “Quill's Tale” by Quill Feather
+- a name that's spelled another way, backward, in another script or with other letters in between,
+  such as “Mueller” for Müller, or “lliuQ”
+- look-alikes, such as a Cyrillic о for a Latin o, “Qu1ll”, or letters that are upside down
+- styled letters and digits that Unicode doesn't map to plain ones, such as 🇶 and ❶. Small capitals
+  and letters like 🅠 and 🆀 are caught.
+- another form of a name that has no letter or digit, such as “? ? ?” by ???
+
+The rest of the message is only searched for the name as names are compared, so Zoe's recipient can
+hear that their gift is set in Zoë's Ark.
 
 ## The library
 
@@ -107,6 +137,9 @@ From the setup and the story as they were typed:
   it can mean, or marked as unclear. Nothing is read that wasn't typed.
 - A tag that joins characters' names is never read as a relationship of another bond or size, with
   someone whom it doesn't name or without someone whom it does, whatever nicknames are listed.
+- Nor is it read as a relationship that passes over a namesake: anyone who has one of its names, and
+  is from the same fandom as a member, is a member too. That holds for stories, requests and both
+  kinds of dislike.
 - A story's or a request's tag that joins characters from its own fandoms is read as a relationship
   between characters of those names, or marked as unclear. No theme or character with the same
   spelling hides it.
@@ -115,7 +148,7 @@ From the setup and the story as they were typed:
   same answer as none.
 
 Given a story's title, length and writer, and a request's fandoms, the message has the title unless
-it's blank or the check below finds the writer's name. Otherwise it has the wording for no title.
+it's blank or a check below finds the writer's name. Otherwise it has the wording for no title.
 
 A story goes to the moderator if its recipient is unknown, or is its own writer. Given the tags as
 they were read, any other story is:
@@ -149,16 +182,15 @@ Also given the tags as they were read:
   any order.
 
 The proofs cover the calls that return. They take the code's word for which spellings are the same,
-which tags and titles are blank, where a tag splits at / or &, and which characters, fandoms and
-nicknames a spelling finds. They'd also hold if every setup were refused, every tag were marked as
-unclear, or the check for the writer's name found it in every title.
+which tags and titles are blank, what a title's letters are, where a tag splits at / or &, and which
+characters, fandoms and nicknames a spelling finds. They'd also hold if every setup were refused,
+every tag were marked as unclear, or a check for the writer's name found it in every title.
 
 ### Checked on every call
 
-The recipient's message, with its title, is checked for the writer's whole name, ignoring case. It's
-proved that no message skips the check, and tested that a wording without the name is always found.
-The check misses a name with other accents, in styled or full-width letters, or with a Turkish ı or
-İ in the other case, such as "ASLI" for Aslı. So read a title before you pass it on.
+The recipient's message, with its title, is checked for the writer's whole name, ignoring case, and
+the title for the name's letters and digits. It's proved that no message or title skips its check,
+and tested that a wording without the name is always found. What the checks miss is listed above.
 
 ### Only tested
 
@@ -170,7 +202,11 @@ The check misses a name with other accents, in styled or full-width letters, or 
 - That a theme or a character with the same spelling doesn't hide an unwanted relationship.
 - That a story tagged with a romance is refused for someone who doesn't want "Romance". Each step is
   proved for characters from the story's own fandoms, but not the steps together.
-- How a title is put on one line, and that the message is made from the right story and request.
+- How a title is put on one line and loses its control characters, and that the message is made from
+  the right story and request.
+- That a writer who adds what a note asks for isn't sent back for lack of it. src/notes.tests
+  follows the notes in generated hierarchies whose names are easily confused.
+- That extra spaces in the hierarchy change no review.
 - Writing the notes, passing the questions on in words, reading the files and printing the report.
 
 src/model.tests compares the verdicts with a plain model on generated exchanges. They have
