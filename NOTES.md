@@ -1,7 +1,11 @@
 # Notes
 
 ## Open questions about the spec
-None.
+- **Should a note ask for a character alone by a name that's unclear?** A request for "Hyde" gets
+  `still needs “Jekyll/Hyde”`. A story with that tag isn't sent back, but it goes to the moderator,
+  since it could also be a romance. Asking for “Jekyll” would get it accepted.
+- **Should rule 11 reach a nickname such as "Sam/Doc"?** If that's listed for Sam Reyes and Vega, it
+  stays clear in Harbor Lights, though Vega's fandom has a Sam, since the moderator said who it means.
 
 ## Rules that must always hold
 1. I'm never given a story with a tag that my own list excludes, or that the list of the request
