@@ -10,7 +10,8 @@ private note for its writer:
 - **ask the moderator** if the answer might depend on an unknown or ambiguous tag, or on a problem
   in the sign-up.
 
-It sees tags, titles and word counts, and not the stories themselves.
+It sees tags, titles and word counts, and not the stories themselves. Each story is checked alone,
+so nothing looks for a member who has no gift, or has two.
 
 ## The command
 
@@ -56,7 +57,8 @@ all of that request's fandoms and tags. A recipient's `unwanted` binds every sto
 request's binds that request alone, on top of it.
 
 - A theme counts as every theme above it, so "Baking" fills a request for "Fluff", and "Drowning" is
-  excluded by "Character Death".
+  excluded by "Character Death". It doesn't count as those beneath it, so someone who only dislikes
+  "Drowning" can be given a story that's tagged "Character Death".
 - `Sam/Mira` is a romance and `Sam & Mira` a friendship, with any number of people in any order.
   Only the same bond between exactly the same people fills a request for one.
 - A relationship counts as each of its characters. It also counts as the theme "Romance" or

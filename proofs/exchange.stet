@@ -1,4 +1,4 @@
-// Rules 1, 2, 9 and 10, from the setup and the story as they were typed to the review.
+// Rules 1, 2 and 9, from the setup and the story as they were typed to the review.
 part of exchange
 
 import ../src/meaning { Meaning }
