@@ -1,38 +1,27 @@
-import ./src/sample { sample_json }
+import ./src/reviews { SignUp, story_with }
+import ./src/sample { definitions_from, lookalikes_json, sample_json }
 
-fn exchange_of(recipients: List<Recipient>) -> Exchange {
-  Exchange(Setup {
-    min_words: 1000,
-    hierarchy: json.decode_strict<Definitions>(sample_json),
-    recipients,
-  })
-}
-
-fn juniper() -> Recipient {
-  Recipient {
-    name: "Juniper",
+fn juniper() -> SignUp {
+  SignUp {
+    name: "juniper",  // The stories spell it with a capital.
     requests: [
       Request { fandoms: ["Starfall"], tags: ["Sam", "Fluff"] },
       Request { fandoms: ["HL"], tags: ["Sam & Mira"] },
     ],
     unwanted: ["Character Death"],
+    hierarchy: definitions_from(sample_json),
   }
 }
 
-fn story_with(story_tags: List<Text>) -> Story {
-  Story { writer: "Quill", recipient: "juniper", words: 1200, fandoms: ["HL"], tags: story_tags }
-}
-
-fn review(story: Story) -> Review { exchange_of([juniper()]).check(story) }
-
 test "an accepted writer hears which request they filled" {
-  result = review(story_with(["Mira & Sam"]))
+  result = juniper().review(["Mira & Sam"])
   expect result.verdict == :accept and result.questions_for_moderator == []
   expect result.note_for_writer == "Your story is accepted. It fills request 2. Thank you!"
 }
 
 test "a writer hears all that has to change at once" {
-  result = review(Story { ..story_with(["Sam/Mira", "Man Overboard", "Drowning"]), words: 1 })
+  result =
+    juniper().check(Story { ..story_with(["Sam/Mira", "Man Overboard", "Drowning"]), words: 1 })
   expect result.verdict == :revise
   expect result.note_for_writer == """
     Please revise your story and send it again.
@@ -45,7 +34,7 @@ test "a writer hears all that has to change at once" {
 }
 
 test "the writer and the moderator both hear of the story's unclear tags" {
-  result = review(story_with(["Sam & Holt", "Giant\nSquid"]))
+  result = juniper().review(["Sam & Holt", "Giant\nSquid"])
   expect result.verdict == :ask_moderator
   expect result.note_for_writer == """
     The moderator needs to look at this before your story can be accepted.
@@ -61,8 +50,8 @@ test "the writer and the moderator both hear of the story's unclear tags" {
 test "only the moderator hears of problems in a sign-up" {
   requests: List<Request> = [Request { fandoms: ["Harbour"], tags: ["Drowning"] }]
   unwanted: List<Text> = ["Character Death", "Spiders"]
-  exchange = exchange_of([Recipient { name: "Juniper", requests, unwanted }])
-  result = exchange.check(story_with(["Drowning"]))
+  sign_up = SignUp { ..juniper(), requests, unwanted }
+  result = sign_up.review(["Drowning"])
   expect result.note_for_writer == notes.please_wait
   expect result.questions_for_moderator == [
     "The story has “Character Death”, which is unwanted, but its request calls for it.",
@@ -72,8 +61,8 @@ test "only the moderator hears of problems in a sign-up" {
 }
 
 test "a dislike that could be a theme or a character in a requested fandom is unclear" {
-  exchange = exchange_of([Recipient { ..juniper(), unwanted: ["Death"] }])
-  expect exchange.check(story_with(["Sam & Mira"])).questions_for_moderator
+  sign_up = SignUp { ..juniper(), unwanted: ["Death"] }
+  expect sign_up.review(["Sam & Mira"]).questions_for_moderator
     == ["The unwanted tag “Death” could mean “Death (Starfall)” or “Character Death”."]
 }
 
@@ -84,8 +73,8 @@ test "the moderator hears which unclear tag may call for an unwanted theme" {
     Request { fandoms: ["HL"], tags: ["Drownin"] },
   ]
 
-  exchange = exchange_of([Recipient { name: "Juniper", requests, unwanted: ["Death"] }])
-  result = exchange.check(story_with(["Jo", "Drowning"]))
+  sign_up = SignUp { ..juniper(), requests, unwanted: ["Death"] }
+  result = sign_up.review(["Jo", "Drowning"])
   expect result.note_for_writer == notes.please_wait
   expect result.questions_for_moderator == [
     "The story has “Character Death”, which is unwanted, but an unclear request may call for it.",
@@ -95,63 +84,68 @@ test "the moderator hears which unclear tag may call for an unwanted theme" {
 
 test "a story for a stranger, or for its own writer, goes to the moderator" {
   story = story_with(["Sam & Mira"])
-  expect review(Story { ..story, recipient: "Juno" })
+  expect juniper().check(Story { ..story, recipient: "Juno" })
     == misaddressed("“Juno” isn't a recipient in this exchange.")
-  expect review(Story { ..story, writer: "JUNIPER" }).verdict == :ask_moderator
+  expect juniper().check(Story { ..story, writer: "JUNIPER" }).verdict == :ask_moderator
 }
 
 test "I, i, İ and ı are one letter, in a member's name and in a tag" {
-  exchange = exchange_of([Recipient { ..juniper(), name: "Aslı" }])
+  sign_up = SignUp { ..juniper(), name: "Aslı" }
   story = Story { ..story_with(["Sam & MİRA", "BAKİNG"]), recipient: "ASLI" }
-  expect exchange.check(story).verdict == :accept
-  expect exchange.check(Story { ..story, writer: "ASLI", recipient: "Aslı" })
+  expect sign_up.check(story).verdict == :accept
+  expect sign_up.check(Story { ..story, writer: "ASLI", recipient: "Aslı" })
     == misaddressed("The story is addressed to its own writer.")
 }
 
 test "a recipient can't be listed twice" {
-  expect exchange_of([
-    juniper(),
-    Recipient { ..juniper(), name: "juniper" },
-  ]) fails Error.repeated_recipient("juniper")
+  first = Recipient { name: "Juniper", requests: [], unwanted: [] }
+  recipients: List<Recipient> = [first, Recipient { ..first, name: "juniper" }]
+  setup = Setup { min_words: 1000, hierarchy: Definitions {}, recipients }
+  expect Exchange(setup) fails Error.repeated_recipient("juniper")
 }
 
 test "a recipient only hears of an accepted gift" {
-  expect review(story_with(["Sam & Mira"])).message_for_recipient
-    == "Your gift is ready: a story of 1,200 words, set in Harbor Lights."
-  expect review(story_with([each("Sam/Mira", "Spiders")])).message_for_recipient is none
+  expect juniper().review(["Sam & Mira"]).message_for_recipient
+    == "Your gift is ready: a story of 1,500 words, set in Harbor Lights."
+  expect juniper().review([each("Sam/Mira", "Spiders")]).message_for_recipient is none
 }
 
 test "the message never has the writer's name, whatever it is" (writer: Name) {
-  result = review(Story { ..story_with(["Sam & Mira"]), writer })
+  result = juniper().check(Story { ..story_with(["Sam & Mira"]), writer })
   expect (result.message_for_recipient is none) == (names.key(writer) == "juniper")
   if result.message_for_recipient is some(message) { expect not message.contains(writer) }
 }
 
 // "Jekyll/Hyde" is one character in League, and two in Glass. "Cloak & Dagger" is also a theme.
-fn review_in_glass(requested: List<Text>, unwanted: List<Text>, tag: Text) -> Review {
-  known = json.decode_strict<Definitions>(sample.lookalikes_json)
-  requests: List<Request> = [Request { fandoms: ["Glass"], tags: requested }]
-  recipients: List<Recipient> = [Recipient { name: "Juniper", requests, unwanted }]
-  exchange = Exchange(Setup { min_words: 1000, hierarchy: known, recipients })
-  exchange.check(Story { ..story_with([tag]), fandoms: ["Glass"] })
+fn in_glass(requested: List<Text>, unwanted: List<Text> = []) -> SignUp {
+  SignUp {
+    requests: [Request { fandoms: ["Glass"], tags: requested }],
+    unwanted,
+    hierarchy: definitions_from(lookalikes_json),
+  }
 }
 
 test "a character from another fandom doesn't hide a romance of the same name" {
-  expect review_in_glass([], ["Romance"], "Jekyll/Hyde").verdict == :revise
-  expect review_in_glass(["Henry Jekyll/Edward Hyde"], [], "Jekyll/Hyde").verdict == :accept
+  expect in_glass([], unwanted: ["Romance"]).review(["Jekyll/Hyde"], ["Glass"]).verdict == :revise
+  expect in_glass(["Henry Jekyll/Edward Hyde"]).review(["Jekyll/Hyde"], ["Glass"]).verdict
+    == :accept
 }
 
 test "a tag that could be a theme or a friendship goes to the moderator" {
-  expect review_in_glass([], ["Friendship"], "Cloak & Dagger").verdict == :ask_moderator
-  expect review_in_glass(["Tyrone & Tandy"], [], "Cloak & Dagger").verdict == :ask_moderator
-  expect review_in_glass([], ["Friendship"], "Dagger & Cloak").questions_for_moderator == [
-    "The story's tag “Dagger & Cloak” could mean “Cloak & Dagger” as it's listed, or a friendship between the characters that it names.",
-  ]
+  expect in_glass([], unwanted: ["Friendship"]).review(["Cloak & Dagger"], ["Glass"]).verdict
+    == :ask_moderator
+  expect in_glass(["Tyrone & Tandy"]).review(["Cloak & Dagger"], ["Glass"]).verdict
+    == :ask_moderator
+  expect in_glass([], unwanted: ["Friendship"])
+      .review(["Dagger & Cloak"], ["Glass"]).questions_for_moderator
+    == [
+      "The story's tag “Dagger & Cloak” could mean “Cloak & Dagger” as it's listed, or a friendship between the characters that it names.",
+    ]
 }
 
 test "a writer who's told to add a theme hears that it's in the wrong list" {
-  story = Story { ..story_with(["Sam (Starfall)"]), fandoms: ["Starfall", "Fluff"] }
-  result = exchange_of([Recipient { ..juniper(), unwanted: [] }]).check(story)
+  story = story_with(["Sam (Starfall)"], ["Starfall", "Fluff"])
+  result = SignUp { ..juniper(), unwanted: [] }.check(story)
   expect result.note_for_writer.lines().last_items(3) == [
     "- Request 1 still needs “Fluff”.",
     "- Request 2 still needs “Harbor Lights” and “Mira Holt & Sam Reyes”.",
@@ -162,7 +156,7 @@ test "a writer who's told to add a theme hears that it's in the wrong list" {
 test "whichever list a name is in, nobody hears that it's missing if the hierarchy has it" {
   name: Text = each("Harbor Lights", "Jo", "Samira", "Fluff")
   story = story_with(["Sam & Mira"])
-  result = review(
+  result = juniper().check(
     each(
       Story { ..story, fandoms: ["HL", name] },
       Story { ..story, tags: ["Sam & Mira", name] },
@@ -170,7 +164,7 @@ test "whichever list a name is in, nobody hears that it's missing if the hierarc
     )
   )
 
-  disliked = exchange_of([Recipient { ..juniper(), unwanted: [name] }]).check(story)
+  disliked = SignUp { ..juniper(), unwanted: [name] }.check(story)
   for question in result.questions_for_moderator + disliked.questions_for_moderator {
     expect not question.contains("isn't in the tag hierarchy")
   }

@@ -1,64 +1,9 @@
 // What people hear about dislikes in either kind of list, word for word. These use the example's
 // hierarchy, in which Harbor Lights and Starfall each have a Sam.
-import json
-import ../exchange { Exchange, Recipient, Request, Review, Setup, Story }
-import ./notes
-
-const example_setup: [u8] = embed "../example/setup.json"
-
-data SignUp { requests: List<Request>, unwanted: List<Text> = [] }
-
-fn SignUp.review(self, tags: List<Text>, fandoms: List<Text> = ["Harbor Lights"]) -> Review {
-  recipients: List<Recipient> = [
-    Recipient { name: "Juniper", requests: @requests, unwanted: @unwanted },
-  ]
-
-  checker = Exchange(Setup { ..json.decode_strict<Setup>(example_setup), recipients })
-  checker.check(Story { writer: "Quill", recipient: "Juniper", words: 1500, fandoms, tags })
-}
-
-fn in_harbor(tags: List<Text>, unwanted: List<Text> = []) -> Request {
-  Request { fandoms: ["Harbor Lights"], tags, unwanted }
-}
-
-fn accepted(request: Int, fandom: Str = "Harbor Lights") -> Review {
-  Review {
-    verdict: :accept,
-    note_for_writer: "Your story is accepted. It fills request {request}. Thank you!",
-    questions_for_moderator: [],
-    message_for_recipient: "Your gift is ready: a story of 1,500 words, set in {fandom}.",
-  }
-}
-
-fn note(opening: Str, points: List<Text>) -> Text {
-  opening + points.map(point => "\n- {point}").join("")
-}
-
-fn sent_back(points: List<Text>) -> Review {
-  Review {
-    verdict: :revise,
-    note_for_writer: note("Please revise your story and send it again.", points),
-    questions_for_moderator: [],
-  }
-}
-
-fn held_up(questions: List<Text>, points: List<Text> = []) -> Review {
-  Review {
-    verdict: :ask_moderator,
-    note_for_writer: note(notes.please_wait, points),
-    questions_for_moderator: questions,
-  }
-}
-
-fn held_up_by_post_canon() -> Review {
-  held_up(
-    ["The story's tag “Post-Canon” isn't in the tag hierarchy."],
-    ["Your tag “Post-Canon” isn't in the tag hierarchy."],
-  )
-}
-
-fn take_out(what: Str) -> Text {
-  "Your recipient doesn't want {what}. Take it out of the story, and not just out of the tags."
+import ../exchange { Request }
+import ./reviews {
+  SignUp, accepted, any_will_do, held_up, held_up_by, in_harbor, sent_back, set_in_starfall,
+  take_out, unknown_post_canon,
 }
 
 fn called_for(dislike: Str) -> Text {
@@ -83,13 +28,13 @@ test "an unwanted character, and a pairing with someone twice" {
   expect sign_up.review(["Sam/Mira/Sam"]) == sent_back([
     take_out("“Sam Reyes/Sam Reyes”, which includes “Mira Holt/Sam Reyes/Sam Reyes”"),
   ])
-  expect sign_up.review(["Mira", "Post-Canon"]) == held_up_by_post_canon()
+  expect sign_up.review(["Mira", "Post-Canon"]) == held_up_by(unknown_post_canon)
 }
 
 test "the requests' fandoms say which Sam is unwanted" {
   starfall = Request { fandoms: ["Starfall"] }
   wren = SignUp { requests: [starfall], unwanted: ["Sam"] }
-  expect wren.review(["Sam Reyes"], ["Starfall", "Harbor Lights"]) == accepted(1, "Starfall")
+  expect wren.review(["Sam Reyes"], ["Starfall", "Harbor Lights"]) == accepted(1, set_in_starfall)
   expect wren.review(["Vega & Sam"], ["Starfall"])
     == sent_back([take_out("“Sam (Starfall)”, which includes “Sam (Starfall) & Vega”")])
 
@@ -113,13 +58,12 @@ test "an unwanted pairing with a visitor doesn't say which Sam is meant" {
   expect SignUp { ..wren, unwanted: ["Sam Reyes/Mira"] }.review(tags, crossover)
     == sent_back([take_out("“Mira Holt/Sam Reyes”")])
   expect SignUp { ..wren, unwanted: ["Sam/Vega"] }.review(tags, crossover)
-    == accepted(1, "Starfall")
+    == accepted(1, set_in_starfall)
 }
 
 test "nor does a story's" {
   sign_up = SignUp { requests: [in_harbor(["Jo"])], unwanted: ["Sam (Starfall)/Vega"] }
-  expect sign_up.review(["Jo", "Sam/Vega"])
-    == held_up(["The story's {which_sam}"], ["Your {which_sam}"])
+  expect sign_up.review(["Jo", "Sam/Vega"]) == held_up_by(which_sam)
   expect sign_up.review(["Jo", "Sam Reyes/Vega"]) == accepted(1)
   expect sign_up.review(["Jo", "Sam", "Vega"]) == accepted(1)
   expect sign_up.review(["Sam/Jo", "Mira/Vega"]) == accepted(1)
@@ -145,8 +89,6 @@ test "a request for a trio calls for its pairs, but a trio never fills a request
 }
 
 // A request's own list.
-
-const any_will_do = "It has to fill one whole request. Any of these will do."
 
 test "a request's list binds that request alone" {
   sign_up = SignUp {
@@ -179,7 +121,7 @@ test "an unclear entry or tag only holds up a request that has a list" {
   expect sign_up.review(["Fluff"])
     == held_up(["In request 1, the unwanted tag “Clowns” isn't in the tag hierarchy."])
   expect sign_up.review(["Fluff", "Jo", "Post-Canon"]) == accepted(2)
-  expect sign_up.review(["Vega", "Post-Canon"], ["Starfall"]) == held_up_by_post_canon()
+  expect sign_up.review(["Vega", "Post-Canon"], ["Starfall"]) == held_up_by(unknown_post_canon)
   expect sign_up.review(["Sam"], ["Starfall"]) == sent_back([
     any_will_do,
     "Request 1 still needs “Harbor Lights” and “Fluff”.",

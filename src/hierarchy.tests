@@ -72,7 +72,7 @@ test "a main name belongs to one fandom, or to one character in it" {
 }
 
 fn with_nickname(name: Name, synonym: Name) -> Hierarchy {
-  definitions = json.decode_strict<Definitions>(sample.sample_json)
+  definitions = sample.definitions_from(sample.sample_json)
   Hierarchy(Definitions {
     ..definitions,
     relationships: [RelationshipEntry { name, synonyms: [synonym] }],

@@ -1,7 +1,7 @@
 // These tests run the real main on a simulated machine.
 import server/scenarios { CommandResult, run_command, start_command, write_file }
+import ./sample { example_setup }
 
-const example_setup: [u8] = embed "../example/setup.json"
 const example_stories: [u8] = embed "../example/stories.json"
 const example_report: [u8] = embed "../example/report.txt"
 

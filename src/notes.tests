@@ -1,26 +1,18 @@
 // What a note asks a writer to add, and what happens once they do.
-import json
-import ../exchange { Exchange, Name, Recipient, Request, Review, Setup, Story }
+import ../exchange { Exchange, Name, Recipient, Request, Setup, Story }
 import ./hierarchy { CharacterEntry, Definitions, FandomEntry, ThemeEntry }
-import ./sample { gothic_json }
-
-data Case { hierarchy: Definitions, request: Request }
-
-fn Case.review(self, fandoms: List<Text>, tags: List<Text>) -> Review {
-  recipients: List<Recipient> = [Recipient { name: "Juniper", requests: [@request], unwanted: [] }]
-  checker = Exchange(Setup { min_words: 1, hierarchy: @hierarchy, recipients })
-  checker.check(Story { writer: "Quill", recipient: "Juniper", words: 1, fandoms, tags })
-}
+import ./reviews { SignUp }
+import ./sample { definitions_from, gothic_json }
 
 // Returns the note's first point, from after "still needs".
-fn Case.needs(self, fandoms: List<Text>, tags: List<Text> = []) -> Text {
-  @review(fandoms, tags).note_for_writer.lines()[1].trim_prefix("- Request 1 still needs ")
+fn SignUp.needs(self, tags: List<Text>, fandoms: List<Text>) -> Text {
+  @review(tags, fandoms).note_for_writer.lines()[1].trim_prefix("- Request 1 still needs ")
 }
 
-fn in_gothic(tag: Text) -> Case {
-  Case {
-    hierarchy: json.decode_strict<Definitions>(gothic_json),
-    request: Request { fandoms: ["Gothic"], tags: [tag] },
+fn in_gothic(tag: Text) -> SignUp {
+  SignUp {
+    requests: [Request { fandoms: ["Gothic"], tags: [tag] }],
+    hierarchy: definitions_from(gothic_json),
   }
 }
 
@@ -37,20 +29,20 @@ test "a member whose name would be misread goes by their first synonym that work
     ("Happy :)/Sad", "Happy :)/Sad"),
   )
 
-  expect in_gothic(requested).needs(["Gothic"], ["Mina"]) == "“{shown}”."
-  expect in_gothic(requested).review(["Gothic"], [shown]).verdict == :accept
+  expect in_gothic(requested).needs(["Mina"], ["Gothic"]) == "“{shown}”."
+  expect in_gothic(requested).review([shown], ["Gothic"]).verdict == :accept
 }
 
 test "they keep their main name outside a relationship" {
-  expect in_gothic("Hyde").needs(["Gothic"], ["Mina"]) == "“Jekyll/Hyde”."
+  expect in_gothic("Hyde").needs(["Mina"], ["Gothic"]) == "“Jekyll/Hyde”."
 }
 
 test "they go by the synonym wherever the relationship is shown" {
-  expect in_gothic("Hyde/Mina").needs(["Gothic"], ["Hyde & Mina"])
+  expect in_gothic("Hyde/Mina").needs(["Hyde & Mina"], ["Gothic"])
     == "“Jekyll/Mina”. “Jekyll & Mina” is a friendship, not a romance."
 
   request = Request { fandoms: ["Gothic"], unwanted: ["Hyde/Mina"] }
-  expect Case { ..in_gothic(""), request }.needs(["Gothic"], ["Mina/Lucy/Hyde"])
+  expect SignUp { ..in_gothic(""), requests: [request] }.needs(["Mina/Lucy/Hyde"], ["Gothic"])
     == "- Request 1 rules out “Jekyll/Mina”, which includes “Jekyll/Lucy/Mina”."
 }
 
@@ -61,37 +53,39 @@ test "a name that would mean something else in the story is asked for as the req
     ("Dagger & Cloak (League)", "Cloak (League) & Dagger"),
   )
 
-  expect in_gothic(requested).needs(["Gothic"]) == "“{shown}”."
-  expect in_gothic(requested).review(["Gothic"], [shown]).verdict == :accept
+  expect in_gothic(requested).needs([], ["Gothic"]) == "“{shown}”."
+  expect in_gothic(requested).review([shown], ["Gothic"]).verdict == :accept
 }
 
 // Each of these fandoms is named after something else.
 const eponyms_json: [u8] = embed "../test/eponyms.json"
 
-fn among_eponyms(fandom: Text, tags: List<Text>) -> Case {
-  Case {
-    hierarchy: json.decode_strict<Definitions>(eponyms_json),
-    request: Request { fandoms: [fandom], tags },
+fn among_eponyms(fandom: Text, tags: List<Text>) -> SignUp {
+  SignUp {
+    requests: [Request { fandoms: [fandom], tags }],
+    hierarchy: definitions_from(eponyms_json),
   }
 }
 
 test "a name that's both a fandom's and a character's has its kind first" {
-  expect among_eponyms("Merlin", ["Arthur"]).needs([], ["Merlin", "Arthur"])
+  expect among_eponyms("Merlin", ["Arthur"]).needs(["Merlin", "Arthur"], [])
     == "the fandom “Merlin”."
 
   both = among_eponyms("Merlin", ["Merlin", "Arthur"])
-  expect both.needs(["Merlin"], ["Arthur"]) == "the character “Merlin”."
-  expect both.needs([]) == "the fandom “Merlin”, the character “Merlin” and “Arthur”."
+  expect both.needs(["Arthur"], ["Merlin"]) == "the character “Merlin”."
+  expect both.needs([], []) == "the fandom “Merlin”, the character “Merlin” and “Arthur”."
 }
 
 test "so has a theme's or a relationship's" {
-  expect among_eponyms("Angel", ["Angel"]).needs([]) == "the fandom “Angel” and the theme “Angel”."
-  expect among_eponyms("Rizzoli & Isles", ["Rizzoli & Isles", "Rizzoli/Isles"]).needs([])
+  expect among_eponyms("Angel", ["Angel"]).needs([], [])
+    == "the fandom “Angel” and the theme “Angel”."
+  expect among_eponyms("Rizzoli & Isles", ["Rizzoli & Isles", "Rizzoli/Isles"]).needs([], [])
     == "the fandom “Rizzoli & Isles”, the relationship “Isles & Rizzoli” and “Isles/Rizzoli”."
 }
 
 test "a synonym makes a name another kind's too, but only the name that's shown counts" {
-  expect among_eponyms("Buffy", ["Buffy"]).needs([]) == "“The Slayer” and the character “Buffy”."
+  expect among_eponyms("Buffy", ["Buffy"]).needs([], [])
+    == "“The Slayer” and the character “Buffy”."
 }
 
 // Hierarchies whose names are easily taken for each other, or for relationships.

@@ -2,9 +2,7 @@
 import json
 import random
 import ../exchange { Definitions, Exchange, FandomEntry, Name, Recipient, Request, Setup, Story }
-import ./sample { gothic_json, sample_json }
-
-const example_setup: [u8] = embed "../example/setup.json"
+import ./sample { definitions_from, example_setup, gothic_json, sample_json }
 
 test "a stray space in a fandom's name doesn't hold up a story, or reach a message" {
   spaced = each(`"Starfall "`, `" Starfall"`, `"Starfall\u00a0"`, `"Starfall \u200b"`)
@@ -76,7 +74,7 @@ fn tags_in(fandom: FandomEntry) -> List<Text> {
 }
 
 test "extra spaces in any of the hierarchy's names change no review" (seed: u64) {
-  plain = json.decode_strict<Definitions>(each(sample_json, gothic_json))
+  plain = definitions_from(each(sample_json, gothic_json))
   dislike = plain.themes[1].name
   others: List<Text> = ["Samira", "Captain/Doc", "The Flagship", "Man Overboard", "Death", "CD"]
   var recipients = List<Recipient>(), stories = List<Story>()
