@@ -1,4 +1,3 @@
-import json
 import ./hierarchy { CharacterEntry, Definitions, FandomEntry, RelationshipEntry }
 import ./sample { sample_hierarchy }
 
@@ -125,81 +124,60 @@ test "the fandom says which of two relationships a nickname means" {
     == ["The Flagship? Mira Holt/Sam Reyes | Sam (Starfall)/Starfall"]
 }
 
-// Reads one tag where two fandoms each have a Sam and a Mira, and only one pair has nicknames.
-fn among_namesakes(fandoms: List<Text>, typed: Str) -> List<Text> {
-  characters: List<CharacterEntry> = [
-    CharacterEntry { name: "Sam" },
-    CharacterEntry { name: "Mira" },
-  ]
-  hierarchy = Hierarchy(Definitions {
-    fandoms: [
-      FandomEntry { name: "HL", characters },
-      FandomEntry { name: "Starfall", characters },
-      FandomEntry { name: "Moon" },
-    ],
-    relationships: [
-      RelationshipEntry { name: "Sam (HL)/Mira (HL)", synonyms: ["Sam/Mira", "Sam/Doc", "Samira"] },
-    ],
-  })
+// Two fandoms each have a Sam and a Mira, and only one pair has nicknames.
+const namesakes: [u8] = embed "../test/namesakes.json"
 
+// Three fandoms each have a Sam, and two have a Kit.
+const visitors: [u8] = embed "../test/visitors.json"
+
+// Reads one tag, and leaves the fandoms out of the summary.
+fn reading_among(definitions: [u8], fandoms: List<Text>, typed: Str) -> List<Text> {
+  hierarchy = sample.hierarchy_from(definitions)
   read(hierarchy, fandoms, [typed]).summary(hierarchy)[fandoms.size..]
 }
 
 test "a shared name in a nickname means the character from the story's own fandom" {
   typed = each("Sam/Mira", "mira / sam")
-  expect among_namesakes(["HL"], typed) == ["Mira (HL)/Sam (HL)"]
-  expect among_namesakes(["Starfall"], typed) == ["Mira (Starfall)/Sam (Starfall)"]
+  expect reading_among(namesakes, ["HL"], typed) == ["Mira (HL)/Sam (HL)"]
+  expect reading_among(namesakes, ["Starfall"], typed) == ["Mira (Starfall)/Sam (Starfall)"]
 }
 
 test "a nickname doesn't settle a shared name that the fandoms leave open" {
   fandoms: List<Text> = each(["HL", "Starfall"], ["Moon"], [])
-  expect among_namesakes(fandoms, "Sam/Mira")
+  expect reading_among(namesakes, fandoms, "Sam/Mira")
     == ["Mira? Mira (HL) | Mira (Starfall)", "Sam? Sam (HL) | Sam (Starfall)"]
 }
 
 test "a nickname with one name in it is a doubt where that could be someone else" {
-  expect among_namesakes([each("HL", "Moon")], "Sam/Doc") == ["Mira (HL)/Sam (HL)"]
-  expect among_namesakes(["Starfall"], "Sam/Doc") == ["Doc?"]
-  expect among_namesakes(["HL", "Starfall"], "Sam/Doc")
+  expect reading_among(namesakes, [each("HL", "Moon")], "Sam/Doc") == ["Mira (HL)/Sam (HL)"]
+  expect reading_among(namesakes, ["Starfall"], "Sam/Doc") == ["Doc?"]
+  expect reading_among(namesakes, ["HL", "Starfall"], "Sam/Doc")
     == ["Doc?", "Sam? Sam (HL) | Sam (Starfall)"]
-}
-
-// Reads one tag where three fandoms each have a Sam, and two have a Kit.
-fn with_visitors(fandoms: List<Text>, typed: Str) -> List<Text> {
-  hierarchy = sample.hierarchy_from("""
-    \{"fandoms": [
-      \{"name": "A", "characters": [\{"name": "Sam"}, \{"name": "Jo"}]},
-      \{"name": "B", "characters": [\{"name": "Sam"}, \{"name": "Vega"}, \{"name": "Kit"}]},
-      \{"name": "C", "characters": [\{"name": "Sam"}]},
-      \{"name": "D", "characters": [\{"name": "Zed"}, \{"name": "Kit"}]}],
-     "relationships": [\{"name": "Sam (A)/Vega", "synonyms": ["Sam/Vega", "Samega", "Sam/Doc"]}]}
-    """)
-
-  read(hierarchy, fandoms, [typed]).summary(hierarchy)[fandoms.size..]
 }
 
 test "a shared name could be a visitor's castmate, but not someone from a third fandom" {
   typed = each("Sam/Vega", "Vega & Sam", "Jo/Sam/Vega/Zed", "Sam/Sam (B)")
-  expect with_visitors(["A"], typed) == ["Sam? Sam (A) | Sam (B)"]
-  expect with_visitors(["A"], "Sam/Zed") == ["Sam (A)/Zed"]
+  expect reading_among(visitors, ["A"], typed) == ["Sam? Sam (A) | Sam (B)"]
+  expect reading_among(visitors, ["A"], "Sam/Zed") == ["Sam (A)/Zed"]
 }
 
 test "a visitor never settles a shared name, and an unclear one may be from any of their fandoms" {
-  expect with_visitors(["D"], "Sam/Vega") == ["Sam? Sam (A) | Sam (B) | Sam (C)"]
-  expect with_visitors(["A"], "Sam/Kit") == ["Kit? Kit (B) | Kit (D)", "Sam? Sam (A) | Sam (B)"]
+  expect reading_among(visitors, ["D"], "Sam/Vega") == ["Sam? Sam (A) | Sam (B) | Sam (C)"]
+  expect reading_among(visitors, ["A"], "Sam/Kit")
+    == ["Kit? Kit (B) | Kit (D)", "Sam? Sam (A) | Sam (B)"]
 }
 
 test "a nickname that isn't all names still says who is with a visitor" {
-  expect with_visitors(["A"], each("Samega", "Sam/Doc")) == ["Sam (A)/Vega"]
+  expect reading_among(visitors, ["A"], each("Samega", "Sam/Doc")) == ["Sam (A)/Vega"]
 }
 
 test "a nickname with no name in it means the same in any fandom" {
-  expect among_namesakes([each("HL", "Starfall")], "Samira") == ["Mira (HL)/Sam (HL)"]
+  expect reading_among(namesakes, [each("HL", "Starfall")], "Samira") == ["Mira (HL)/Sam (HL)"]
 }
 
 test "a shared nickname means the relationship whose members are all from the story's fandoms" {
   hierarchy = Hierarchy(Definitions {
-    ..json.decode_strict<Definitions>(sample.sample_json),
+    ..sample.definitions_from(sample.sample_json),
     relationships: [
       RelationshipEntry { name: "Jo/Ben", synonyms: ["Endgame"] },
       RelationshipEntry { name: "Jo/Death", synonyms: ["Endgame"] },
