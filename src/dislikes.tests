@@ -19,7 +19,7 @@ test "an unwanted pairing excludes itself and a trio, but not its people" {
   expect sign_up.review(["Fluff", "Sam/Jo", "Mira/Jo"]) == accepted(1)
 }
 
-test "an unwanted character, and a pairing with someone twice" {
+test "an unwanted character excludes their friendships, and Sam/Sam only a romance with Sam twice" {
   sign_up = SignUp { requests: [in_harbor([])], unwanted: ["jo", "Sam/Sam"] }
   expect sign_up.review(["Mira & Jo"])
     == sent_back([take_out("“Jo”, which includes “Jo & Mira Holt”")])
@@ -61,7 +61,7 @@ test "an unwanted pairing with a visitor doesn't say which Sam is meant" {
     == accepted(1, set_in_starfall)
 }
 
-test "nor does a story's" {
+test "a story's pairing with a visitor doesn't say which Sam is meant" {
   sign_up = SignUp { requests: [in_harbor(["Jo"])], unwanted: ["Sam (Starfall)/Vega"] }
   expect sign_up.review(["Jo", "Sam/Vega"]) == held_up_by(which_sam)
   expect sign_up.review(["Jo", "Sam Reyes/Vega"]) == accepted(1)
@@ -69,7 +69,7 @@ test "nor does a story's" {
   expect sign_up.review(["Sam/Jo", "Mira/Vega"]) == accepted(1)
 }
 
-test "nor does a request's, or one in its list" {
+test "a pairing with a visitor doesn't say which Sam a request, or its list, means" {
   expect SignUp { requests: [in_harbor(["Sam & Vega"])] }.review(["Sam Reyes & Vega"])
     == held_up(["In request 1, the {which_sam}"])
   expect SignUp { requests: [in_harbor([], unwanted: ["Sam/Vega"])] }.review(["Jo"])

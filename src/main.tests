@@ -18,7 +18,7 @@ fn failure(exit_code: u8, message: Str) -> CommandResult {
   CommandResult { exit_code, stderr: "gift-check: {message}\n" }
 }
 
-test "the example's report" with scenarios {
+test "the example's files give the example's report" with scenarios {
   with_tool(() => {
     expect run_command("setup stories") == CommandResult { stdout: example_report.utf8_lossy() }
   })

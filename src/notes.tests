@@ -33,11 +33,11 @@ test "a member whose name would be misread goes by their first synonym that work
   expect in_gothic(requested).review([shown], ["Gothic"]).verdict == :accept
 }
 
-test "they keep their main name outside a relationship" {
+test "a character whose name has a / keeps it outside a relationship" {
   expect in_gothic("Hyde").needs(["Mina"], ["Gothic"]) == "“Jekyll/Hyde”."
 }
 
-test "they go by the synonym wherever the relationship is shown" {
+test "a member whose name would be misread goes by a synonym in hints and dislikes too" {
   expect in_gothic("Hyde/Mina").needs(["Hyde & Mina"], ["Gothic"])
     == "“Jekyll/Mina”. “Jekyll & Mina” is a friendship, not a romance."
 
@@ -76,7 +76,7 @@ test "a name that's both a fandom's and a character's has its kind first" {
   expect both.needs([], []) == "the fandom “Merlin”, the character “Merlin” and “Arthur”."
 }
 
-test "so has a theme's or a relationship's" {
+test "a name that's both a fandom's and a theme's or a relationship's has its kind first" {
   expect among_eponyms("Angel", ["Angel"]).needs([], [])
     == "the fandom “Angel” and the theme “Angel”."
   expect among_eponyms("Rizzoli & Isles", ["Rizzoli & Isles", "Rizzoli/Isles"]).needs([], [])
