@@ -1,4 +1,6 @@
-import ./src/reviews { SignUp, story_with }
+import ./src/reviews {
+  SignUp, accepted, held_up, held_up_by, in_harbor, sent_back, story_with, take_out,
+}
 import ./src/sample { definitions_from, lookalikes_json, sample_json }
 
 fn juniper() -> SignUp {
@@ -89,6 +91,16 @@ test "a story for a stranger, or for its own writer, goes to the moderator" {
   expect juniper().check(Story { ..story, writer: "JUNIPER" }).verdict == :ask_moderator
 }
 
+test "the moderator hears of a stranger, and of a recipient who has no requests" {
+  stranger = "“Juno” isn't a recipient in this exchange."
+  story = story_with(["Vega"], ["Starfall"])
+  sign_up = SignUp { requests: [] }
+  expect sign_up.check(Story { ..story, recipient: "Juno" }) == held_up([stranger], [stranger])
+  expect sign_up.check(story) == held_up(["The recipient has no requests."])
+  expect sign_up.check(Story { ..story, words: 1 })
+    == sent_back(["It has 1 word, and needs at least 1,000."], ["The recipient has no requests."])
+}
+
 test "I, i, İ and ı are one letter, in a member's name and in a tag" {
   sign_up = SignUp { ..juniper(), name: "Aslı" }
   story = Story { ..story_with(["Sam & MİRA", "BAKİNG"]), recipient: "ASLI" }
@@ -108,6 +120,15 @@ test "a recipient only hears of an accepted gift" {
   expect juniper().review(["Sam & Mira"]).message_for_recipient
     == "Your gift is ready: a story of 1,500 words, set in Harbor Lights."
   expect juniper().review([each("Sam/Mira", "Spiders")]).message_for_recipient is none
+}
+
+test "a writer whose name is in the usual message gets their recipient a shorter one" {
+  sign_up = SignUp { requests: [Request { fandoms: ["Starfall"], tags: ["Vega"] }] }
+  story = story_with(["Vega"], ["Starfall"])
+  expect sign_up.check(Story { ..story, writer: "Star", title: "The Long Tide" })
+    == Review { ..accepted(1), message_for_recipient: "You have a gift!" }
+  expect sign_up.check(Story { ..story, writer: "Gift" })
+    == Review { ..accepted(1), message_for_recipient: "🎁" }
 }
 
 test "the message never has the writer's name, whatever it is" (writer: Name) {
@@ -141,6 +162,31 @@ test "a tag that could be a theme or a friendship goes to the moderator" {
     == [
       "The story's tag “Dagger & Cloak” could mean “Cloak & Dagger” as it's listed, or a friendship between the characters that it names.",
     ]
+}
+
+test "the story's fandom says whether a tag is what's listed or the people that it names" {
+  sign_up = SignUp {
+    ..in_glass([], unwanted: ["Romance"]),
+    requests: [Request { fandoms: ["Glass"] }, Request { fandoms: ["League"] }],
+  }
+
+  expect sign_up.review([each("Hyde/Jekyll", "Dagger & Cloak")], ["League"])
+    == accepted(2, "a story of 1,500 words, set in League")
+  expect sign_up.review(["Hyde/Jekyll"], ["Glass"])
+    == sent_back([take_out("“Romance”, which includes “Edward Hyde/Henry Jekyll”")])
+  expect sign_up.review(["Dagger & Cloak"], ["Glass"]) == held_up_by(
+    "tag “Dagger & Cloak” could mean “Cloak & Dagger” as it's listed, or a friendship between the characters that it names."
+  )
+}
+
+test "a nickname such as Sam/Doc fills a request for its pair, though one of them is a visitor" {
+  var sign_up = SignUp { requests: [in_harbor(["Sam Reyes/Vega"])] }
+  sign_up.hierarchy.relationships.push(RelationshipEntry {
+    name: "Sam Reyes/Vega",
+    synonyms: ["Sam/Doc"],
+  })
+
+  expect sign_up.review(["Doc/Sam"]) == accepted(1)
 }
 
 test "a writer who's told to add a theme hears that it's in the wrong list" {

@@ -1,13 +1,17 @@
 // What people hear about dislikes in either kind of list, word for word. These use the example's
 // hierarchy, in which Harbor Lights and Starfall each have a Sam.
-import ../exchange { Request }
+import ../exchange { Request, Story }
 import ./reviews {
   SignUp, accepted, any_will_do, held_up, held_up_by, in_harbor, sent_back, set_in_starfall,
-  take_out, unknown_post_canon,
+  story_with, take_out, too_short, unknown_post_canon,
 }
 
 fn called_for(dislike: Str) -> Text {
   "The story has “{dislike}”, which is unwanted, but its request calls for it."
+}
+
+fn perhaps_called_for(dislike: Str) -> Text {
+  "The story has “{dislike}”, which is unwanted, but an unclear request may call for it."
 }
 
 test "an unwanted pairing excludes itself and a trio, but not its people" {
@@ -159,7 +163,7 @@ test "what one request calls for still bars another" {
 }
 
 test "an entry doesn't bar a request that has an unclear fandom or tag" {
-  perhaps = "The story has “Jo”, which is unwanted, but an unclear request may call for it."
+  perhaps = perhaps_called_for("Jo")
   expect SignUp { requests: [in_harbor(["Joe"], unwanted: ["Jo"])] }.review(["Jo"])
     == held_up([perhaps, "In request 1, the tag “Joe” isn't in the tag hierarchy."])
   expect SignUp { requests: [Request { fandoms: ["Harbour"], unwanted: ["Jo"] }] }.review(["Jo"])
@@ -189,4 +193,45 @@ test "a story that's held up anyway brings the questions about each list that mi
 test "a writer whose story is barred hears of its unclear tags too" {
   expect SignUp { requests: [in_harbor([], unwanted: ["Jo"])] }.review(["Jo", "Post-Canon"])
     == sent_back(["Request 1 rules out “Jo”.", "Your tag “Post-Canon” isn't in the tag hierarchy."])
+}
+
+// The order of the moderator's questions.
+
+test "the questions go from the recipient's list to the requests' lists, their tags and the story's" {
+  sign_up = SignUp {
+    requests: [
+      in_harbor(["Fluff"], unwanted: ["Clowns"]),
+      in_harbor(["Drownin"], unwanted: ["Jo"]),
+      Request { fandoms: ["Starfall"], tags: ["Mystery"], unwanted: ["Wasps"] },
+    ],
+    unwanted: ["Character Death", "Spiders"],
+  }
+
+  questions: List<Text> = [
+    perhaps_called_for("Character Death"),
+    "The unwanted tag “Spiders” isn't in the tag hierarchy.",
+    "In request 1, the unwanted tag “Clowns” isn't in the tag hierarchy.",
+    perhaps_called_for("Jo"),
+    "In request 2, the tag “Drownin” isn't in the tag hierarchy.",
+    "The story's {unknown_post_canon}",
+  ]
+
+  expect sign_up.review(["Fluff", "Jo", "Drowning", "Post-Canon"])
+    == held_up(questions, ["Your {unknown_post_canon}"])
+}
+
+test "a story that's sent back only brings the questions about a request's list if it fills none" {
+  sign_up = SignUp {
+    requests: [in_harbor(["Fluff"]), in_harbor(["Jo"], unwanted: ["Clowns"])],
+    unwanted: ["Character Death"],
+  }
+
+  clowns = "In request 2, the unwanted tag “Clowns” isn't in the tag hierarchy."
+  story = story_with(["Fluff", "Jo", "Post-Canon"])
+  expect sign_up.check(story)
+    == held_up([clowns, "The story's {unknown_post_canon}"], ["Your {unknown_post_canon}"])
+  expect sign_up.check(Story { ..story, words: 999 })
+    == sent_back([too_short, "Your {unknown_post_canon}"], ["The story's {unknown_post_canon}"])
+  expect sign_up.check(Story { ..story, words: 999, tags: ["Jo"] })
+    == sent_back([too_short], [clowns])
 }

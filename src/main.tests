@@ -50,6 +50,20 @@ test "a file that's missing or wrong is refused" with scenarios {
   })
 }
 
+test "a setup is refused for two themes beneath each other, or a misleading nickname"
+    with scenarios {
+  with_tool(() => {
+    circular = `"name": "Character Death", "broader": ["Drowning"]`
+    write_file("setup", example_setup.replace(`"name": "Character Death"`, circular))
+    expect run_command("setup stories")
+      == failure(1, "setup: these themes are beneath themselves: Character Death, Drowning")
+
+    write_file("setup", example_setup.replace(`["Samira"]`, `["Samira", "Sam & Mira"]`))
+    expect run_command("setup stories")
+      == failure(1, "setup: the synonym “Sam & Mira” reads as another relationship")
+  })
+}
+
 test "a misspelled field is refused, and not skipped" with scenarios {
   field = each("broader", "unwanted")
   with_tool(() => {

@@ -1,12 +1,32 @@
 // What a note asks a writer to add, and what happens once they do.
 import ../exchange { Exchange, Name, Recipient, Request, Setup, Story }
 import ./hierarchy { CharacterEntry, Definitions, FandomEntry, ThemeEntry }
-import ./reviews { SignUp }
+import ./reviews { SignUp, accepted, any_will_do, held_up_by, in_harbor, sent_back, story_with }
 import ./sample { definitions_from, gothic_json }
 
 // Returns the note's first point, from after "still needs".
 fn SignUp.needs(self, tags: List<Text>, fandoms: List<Text>) -> Text {
   @review(tags, fandoms).note_for_writer.lines()[1].trim_prefix("- Request 1 still needs ")
+}
+
+test "a note points out the wrong bond and the wrong list" {
+  sign_up = SignUp {
+    requests: [in_harbor(["Sam & Mira", "Fluff"]), in_harbor(["Jo", "Hurt/Comfort"])],
+  }
+
+  expect sign_up.review(["Samira", "Baking", "H/C"]) == sent_back([
+    any_will_do,
+    "Request 1 still needs “Mira Holt & Sam Reyes”. “Mira Holt/Sam Reyes” is a romance, not a friendship.",
+    "Request 2 still needs “Jo”.",
+  ])
+  expect sign_up.review(["Mira & Sam Reyes"], ["HL", "Fluff"]) == sent_back([
+    any_will_do,
+    "Request 1 still needs “Fluff”.",
+    "Request 2 still needs “Jo” and “Hurt/Comfort”.",
+    "Your fandom “Fluff” is listed as a theme, and not as a fandom.",
+  ])
+  expect sign_up.check(Story { ..story_with(["Jo", "Comfort / Hurt"]), words: 1000 })
+    == accepted(2, "a story of 1,000 words, set in Harbor Lights")
 }
 
 fn in_gothic(tag: Text) -> SignUp {
@@ -35,6 +55,9 @@ test "a member whose name would be misread goes by their first synonym that work
 
 test "a character whose name has a / keeps it outside a relationship" {
   expect in_gothic("Hyde").needs(["Mina"], ["Gothic"]) == "“Jekyll/Hyde”."
+  expect in_gothic("Hyde").review(["Jekyll/Hyde"], ["Gothic"]) == held_up_by(
+    "tag “Jekyll/Hyde” could mean “Jekyll/Hyde” as it's listed, or a romance between the characters that it names."
+  )
 }
 
 test "a member whose name would be misread goes by a synonym in hints and dislikes too" {
@@ -55,6 +78,18 @@ test "a name that would mean something else in the story is asked for as the req
 
   expect in_gothic(requested).needs([], ["Gothic"]) == "“{shown}”."
   expect in_gothic(requested).review([shown], ["Gothic"]).verdict == :accept
+}
+
+test "one note can ask for a kind, two synonyms and the request's own spelling" {
+  var hierarchy = definitions_from(gothic_json)
+  hierarchy.themes.push(ThemeEntry { name: "Gothic" })
+  wanted: List<Text> = ["Gothic", "Jekyll/Miss Westenra", "Sad/Happy :)", "Dagger & Cloak (League)"]
+  sign_up = SignUp { requests: [Request { fandoms: ["Gothic"], tags: wanted }], hierarchy }
+  expect sign_up.needs([], [])
+    == "the fandom “Gothic”, the theme “Gothic”, “Hyde/Lucy”, “Happy :)/Sad” and “Cloak (League) & Dagger”."
+
+  added: List<Text> = ["Gothic", "Hyde/Lucy", "Happy :)/Sad", "Cloak (League) & Dagger"]
+  expect sign_up.review(added, ["Gothic"]) == accepted(1, "a story of 1,500 words, set in Gothic")
 }
 
 // Each of these fandoms is named after something else.
