@@ -24,8 +24,8 @@ data Mention { person: Person, says_show: Bool }
 type Bond = romance | friendship
 type Group = List<Mention> where 2 <= it.size <= 3
 type Tag = theme(Theme) | person(Mention) | relationship(Bond, Group)
-type Few = List<Tag> where it.size <= 2
-type Shows = List<Show> where it.size <= 2
+type FewTags = List<Tag> where it.size <= 2
+type FewShows = List<Show> where it.size <= 2
 type Themes = List<Theme> where it.size <= 2
 
 // A dislike that's drawn freely seldom meets the story, so most are made from one of its tags.
@@ -33,19 +33,9 @@ type Dislike = free(Tag) | from_story(u8, Twist)
 type Twist = unchanged | without_first | other_bond | first_twice
 type Dislikes = List<Dislike> where it.size <= 2
 
-// The tags of a story or a request.
-data Sheet {
-  shows: List<Show>,
-  tags: List<Tag>,
-  has_unknown_show: Bool = false,
-  has_unknown_tag: Bool = false,
-  unwanted: List<Tag> = [],  // a request's own list
-  has_unknown_dislike: Bool = false,
-}
-
-data SmallSheet { shows: Shows, tags: Few }
-data SmallRequest { shows: Shows, tags: Few, dislikes: Dislikes }
-type Requests = List<SmallRequest> where 1 <= it.size <= 3
+data DrawnStory { shows: FewShows, tags: FewTags }
+data DrawnRequest { shows: FewShows, tags: FewTags, dislikes: Dislikes }
+type Requests = List<DrawnRequest> where 1 <= it.size <= 3
 
 data World {
   links: List<(Theme, Theme)>,  // The later theme is beneath the earlier, so there are no cycles.
@@ -55,20 +45,35 @@ data World {
   requests: Requests,
   unwanted: Themes,
   other_dislikes: Dislikes,
-  own: SmallSheet,
+  own: DrawnStory,
   borrowed_shows: u8,  // The story also has each requested show that this has a bit for.
   borrowed_tags: u8,
   is_short: Bool,
 }
 
+// The shows that a story or a request is set in. It may also name one that the hierarchy lacks.
+data Setting { shows: List<Show>, has_unknown: Bool = false }
+
+// Someone's tags or dislikes. They may also have listed one that the hierarchy lacks.
+data TagList { known: List<Tag> = [], has_unknown: Bool = false }
+
+// A story and a request, before they're spelled.
+data Draft { setting: Setting, tags: TagList, is_short: Bool = false, title: Text? = none }
+data Prompt { setting: Setting, tags: TagList, unwanted: TagList = TagList {} }
+
 // A story and its recipient's sign-up.
-data Gift {
-  story: Sheet,
-  requests: List<Sheet>,
-  unwanted: List<Tag>,
-  is_short: Bool,
-  has_unknown_dislike: Bool = false,
-  title: Text? = none,
+data Case { story: Draft, requests: List<Prompt>, unwanted: TagList = TagList {} }
+
+fn Draft.new(shows: List<Show>, tags: List<Tag>) -> Draft {
+  Draft { setting: Setting { shows }, tags: TagList { known: tags } }
+}
+
+fn Prompt.new(shows: List<Show>, tags: List<Tag> = [], unwanted: List<Tag> = []) -> Prompt {
+  Prompt {
+    setting: Setting { shows },
+    tags: TagList { known: tags },
+    unwanted: TagList { known: unwanted },
+  }
 }
 
 fn picked<T: Copy>(items: [T], bits: u8) -> List<T> {
@@ -80,51 +85,50 @@ fn picked<T: Copy>(items: [T], bits: u8) -> List<T> {
   kept
 }
 
-// Most generated gifts would be refused for their length or their shows. So each is also tried at
+// Most generated stories would be refused for their length or their shows. So each is also tried at
 // full length, and then with everything set in the same shows. So are dislikes of any kind, in the
 // recipient's list, in the requests' lists and in both.
-fn World.gifts(self) -> List<Gift> {
-  gift = Gift {
-    story: Sheet {
-      shows: @own.shows + picked(@requests.flat_map(request => request.shows), @borrowed_shows),
-      tags: @own.tags + picked(@requests.flat_map(request => request.tags), @borrowed_tags),
-    },
-    requests: @requests.map(request => Sheet { shows: request.shows, tags: request.tags }),
-    unwanted: @unwanted.map(theme => Tag.theme(theme)),
-    is_short: @is_short,
+fn World.cases(self) -> List<Case> {
+  story = Draft(
+    @own.shows + picked(@requests.flat_map(request => request.shows), @borrowed_shows),
+    @own.tags + picked(@requests.flat_map(request => request.tags), @borrowed_tags),
+  )
+
+  long = Case {
+    story,
+    requests: @requests.map(request => Prompt(request.shows, request.tags)),
+    unwanted: TagList { known: @unwanted.map(theme => Tag.theme(theme)) },
   }
 
-  long = Gift { ..gift, is_short: false }
-  picky = Gift { ..long, unwanted: long.story.tags_for(@other_dislikes) }
-  requests = @requests.map(request => Sheet {
-    shows: request.shows,
-    tags: request.tags,
-    unwanted: long.story.tags_for(request.dislikes),
+  picky = Case { ..long, unwanted: TagList { known: story.tags_for(@other_dislikes) } }
+  requests = @requests.map(request => {
+    Prompt(request.shows, request.tags, story.tags_for(request.dislikes))
   })
 
   [
-    gift,
+    Case { ..long, story: Draft { ..story, is_short: @is_short } },
     long,
     long.set_in([:here]),
     long.set_in([:there]),
     long.set_in([:here, :there]),
     picky,
     picky.set_in([:here]),
-    Gift { ..long, requests, unwanted: [] },
-    Gift { ..long, requests, unwanted: [] }.set_in([:there]),
-    Gift { ..picky, requests }.set_in([:here]),
+    Case { story, requests },
+    Case { story, requests }.set_in([:there]),
+    Case { ..picky, requests }.set_in([:here]),
   ]
 }
 
-fn Sheet.tags_for(self, dislikes: [Dislike]) -> List<Tag> {
+fn Draft.tags_for(self, dislikes: [Dislike]) -> List<Tag> {
   dislikes.filter_map(dislike => match dislike {
     :free(tag) => some(tag)
     :from_story(at, twist) => @pick_tag(at).map(tag => tag.twisted(twist))
   })
 }
 
-fn Sheet.pick_tag(self, at: u8) -> Tag? {
-  if @tags.is_empty() { none } else { @tags[Int(at) % @tags.size] }
+fn Draft.pick_tag(self, at: u8) -> Tag? {
+  tags = @tags.known
+  if tags.is_empty() { none } else { tags[Int(at) % tags.size] }
 }
 
 fn Tag.twisted(self, twist: Twist) -> Tag {
@@ -138,16 +142,19 @@ fn Tag.twisted(self, twist: Twist) -> Tag {
   }
 }
 
-fn Gift.set_in(self, shows: List<Show>) -> Gift {
-  Gift {
+fn Case.set_in(self, shows: List<Show>) -> Case {
+  setting = Setting { shows }
+  Case {
     ..self,
-    story: Sheet { ..@story, shows },
-    requests: @requests.map(request => Sheet { ..request, shows }),
+    story: Draft { ..@story, setting },
+    requests: @requests.map(request => Prompt { ..request, setting }),
   }
 }
 
-fn Gift.all_tags(self) -> List<Tag> {
-  @story.tags + @requests.flat_map(request => request.tags + request.unwanted) + @unwanted
+fn Case.all_tags(self) -> List<Tag> {
+  @story.tags.known
+    + @requests.flat_map(request => request.tags.known + request.unwanted.known)
+    + @unwanted.known
 }
 
 fn World.parents(self, theme: Theme) -> List<Theme> {
@@ -170,18 +177,18 @@ fn Mention.could_be(self) -> List<Person> {
 }
 
 // `group` is the relationship that the mention is in, if any.
-fn Sheet.identify(self, mention: Mention, group: [Mention] = []) -> Person? {
+fn Setting.identify(self, mention: Mention, group: [Mention] = []) -> Person? {
   namesakes = mention.could_be()
   if namesakes is [only] { return only }
   visitors = group.filter_map(other => @identify(other)).filter(other => not @shows.has(other.home))
   if visitors.any(visitor => namesakes.any(person => person.home == visitor.home)) { return none }
 
   local = namesakes.filter(person => @shows.has(person.home))
-  if local is [only] and not @has_unknown_show { only } else { none }
+  if local is [only] and not @has_unknown { only } else { none }
 }
 
 // Returns none if the tag is unclear.
-fn Sheet.understand(self, tag: Tag) -> Thing? {
+fn Setting.understand(self, tag: Tag) -> Thing? {
   match tag {
     :theme(theme) => Thing.theme(theme)
     :person(mention) => Thing.person(try @identify(mention))
@@ -192,13 +199,39 @@ fn Sheet.understand(self, tag: Tag) -> Thing? {
   }
 }
 
-fn Sheet.things(self) -> List<Thing> { @shows.map(show => Thing.show(show)) + @entries() }
-
-fn Sheet.has_unclear_tag(self) -> Bool {
-  @has_unknown_tag or @tags.any(tag => @understand(tag) is none)
+// The shows that settle the shared names in the recipient's list.
+fn Case.requested_setting(self) -> Setting {
+  settings = @requests.map(request => request.setting)
+  is_anywhere = settings.any(setting => setting.shows.is_empty() or setting.has_unknown)
+  Setting { shows: if is_anywhere { [] } else { settings.flat_map(setting => setting.shows) } }
 }
 
-fn Sheet.is_unclear(self) -> Bool { @has_unknown_show or @has_unclear_tag() }
+// What a list of tags is understood as.
+data Entries { things: List<Thing>, has_unclear: Bool }
+
+fn Setting.entries(self, list: TagList) -> Entries {
+  things = list.known.filter_map(tag => @understand(tag))
+  Entries { things, has_unclear: list.has_unknown or things.size < list.known.size }
+}
+
+// What a story has, or a request asks for.
+data Content { things: List<Thing>, has_unclear_show: Bool, has_unclear_tag: Bool }
+
+fn Setting.content(self, tags: TagList) -> Content {
+  entries = @entries(tags)
+  Content {
+    things: @shows.map(show => Thing.show(show)) + entries.things,
+    has_unclear_show: @has_unknown,
+    has_unclear_tag: entries.has_unclear,
+  }
+}
+
+fn Content.is_unclear(self) -> Bool { @has_unclear_show or @has_unclear_tag }
+
+fn Draft.content(self) -> Content { @setting.content(@tags) }
+fn Prompt.wanted(self) -> Content { @setting.content(@tags) }
+fn Prompt.dislikes(self) -> Entries { @setting.entries(@unwanted) }
+fn Case.dislikes(self) -> Entries { @requested_setting().entries(@unwanted) }
 
 fn World.is_within(self, theme: Theme, broader: Theme) -> Bool {
   theme == broader or @parents(theme).any(parent => @is_within(parent, broader))
@@ -220,39 +253,18 @@ fn World.counts_as(self, thing: Thing, wanted: Thing) -> Bool {
   }
 }
 
-fn World.has(self, sheet: Sheet, wanted: Thing) -> Bool {
-  sheet.things().any(thing => @counts_as(thing, wanted))
+fn World.has(self, content: Content, wanted: Thing) -> Bool {
+  content.things.any(thing => @counts_as(thing, wanted))
 }
 
-fn World.might_have(self, sheet: Sheet, wanted: Thing) -> Bool {
-  @has(sheet, wanted)
-    or if wanted is :show(_) { sheet.has_unknown_show } else { sheet.has_unclear_tag() }
+fn World.might_have(self, content: Content, wanted: Thing) -> Bool {
+  @has(content, wanted)
+    or if wanted is :show(_) { content.has_unclear_show } else { content.has_unclear_tag }
 }
 
-// The recipient's list, with the shows that settle its shared names.
-fn Gift.dislikes(self) -> Sheet {
-  is_anywhere = @requests.any(request => request.shows.is_empty() or request.has_unknown_show)
-  Sheet {
-    shows: if is_anywhere { [] } else { @requests.flat_map(request => request.shows) },
-    tags: @unwanted,
-    has_unknown_tag: @has_unknown_dislike,
-  }
-}
-
-// A request's own list, which is read with that request's shows.
-fn Sheet.dislikes(self) -> Sheet {
-  Sheet {
-    shows: if @has_unknown_show { [] } else { @shows },
-    tags: @unwanted,
-    has_unknown_tag: @has_unknown_dislike,
-  }
-}
-
-fn Sheet.entries(self) -> List<Thing> { @tags.filter_map(tag => @understand(tag)) }
-
-fn World.excludes(self, dislike: Thing, sheet: Sheet) -> Bool {
-  :relationship(bond, people) = dislike else return @has(sheet, dislike)
-  sheet.things().any(thing => {
+fn World.excludes(self, dislike: Thing, content: Content) -> Bool {
+  :relationship(bond, people) = dislike else return @has(content, dislike)
+  content.things.any(thing => {
     thing is :relationship(tagged_bond, tagged) and tagged_bond == bond and has_each(tagged, people)
   })
 }
@@ -268,42 +280,43 @@ fn has_each(group: [Person], people: [Person]) -> Bool {
   true
 }
 
-fn World.certainly_passes(self, story: Sheet, list: Sheet) -> Bool {
-  not list.has_unclear_tag()
-    and not list.entries().any(dislike => @excludes(dislike, story))
-    and (list.tags.is_empty() or not story.is_unclear())
+fn World.certainly_passes(self, story: Content, dislikes: Entries) -> Bool {
+  not dislikes.has_unclear
+    and not dislikes.things.any(dislike => @excludes(dislike, story))
+    and (dislikes.things.is_empty() or not story.is_unclear())
 }
 
-fn World.is_barred(self, story: Sheet, request: Sheet) -> Bool {
-  not request.is_unclear() and request.dislikes().entries().any(dislike => {
-    @excludes(dislike, story) and not @excludes(dislike, request)
+fn World.is_barred(self, story: Content, request: Prompt) -> Bool {
+  not request.wanted().is_unclear() and request.dislikes().things.any(dislike => {
+    @excludes(dislike, story) and not @excludes(dislike, request.wanted())
   })
 }
 
 // Returns the position of the first request that the story fills, and whose list it passes.
-fn World.first_filled(self, gift: Gift) -> Size? {
-  gift.requests.find_where(request => {
-    not request.is_unclear()
-      and request.things().all(each => @has(gift.story, each))
-      and @certainly_passes(gift.story, request.dislikes())
+fn World.first_filled(self, case: Case) -> Size? {
+  story = case.story.content()
+  case.requests.find_where(request => {
+    not request.wanted().is_unclear()
+      and request.wanted().things.all(each => @has(story, each))
+      and @certainly_passes(story, request.dislikes())
   })
 }
 
-fn World.expected_verdict(self, gift: Gift) -> Verdict {
-  story = gift.story
-  in_reach = gift.requests.filter(request => {
-    request.things().all(each => @might_have(story, each)) and not @is_barred(story, request)
+fn World.expected_verdict(self, case: Case) -> Verdict {
+  story = case.story.content()
+  in_reach = case.requests.filter(request => {
+    request.wanted().things.all(each => @might_have(story, each)) and not @is_barred(story, request)
   })
 
-  disliked = gift.dislikes().entries().filter(dislike => @excludes(dislike, story))
+  disliked = case.dislikes().things.filter(dislike => @excludes(dislike, story))
   is_excused = disliked.all(dislike => {
-    in_reach.any(request => request.is_unclear() or @excludes(dislike, request))
+    in_reach.any(request => request.wanted().is_unclear() or @excludes(dislike, request.wanted()))
   })
 
-  if gift.is_short or in_reach.is_empty() or not is_excused { return :revise }
+  if case.story.is_short or in_reach.is_empty() or not is_excused { return :revise }
 
-  is_filled = @first_filled(gift) is not none
-  if is_filled and @certainly_passes(story, gift.dislikes()) { :accept } else { :ask_moderator }
+  is_filled = @first_filled(case) is not none
+  if is_filled and @certainly_passes(story, case.dislikes()) { :accept } else { :ask_moderator }
 }
 
 // The same world, as people would type it.
@@ -340,19 +353,42 @@ fn unknown_if(is_wanted: Bool) -> List<Text> {
   if is_wanted { ["Mystery"] } else { [] }
 }
 
-fn Sheet.spell(self, style: Style) -> Request {
+fn Setting.spell(self, style: Style) -> List<Text> {
+  @shows.map(show => spell_name(show.name, style)) + unknown_if(@has_unknown)
+}
+
+fn Prompt.spell(self, style: Style) -> Request {
   Request {
-    fandoms: @shows.map(show => spell_name(show.name, style)) + unknown_if(@has_unknown_show),
-    tags: @spell_tags(style),
-    unwanted: @dislikes().spell_tags(style),
+    fandoms: @setting.spell(style),
+    tags: @setting.spell_tags(@tags, style),
+    unwanted: @setting.spell_tags(@unwanted, style),
   }
 }
 
-fn Sheet.spell_tags(self, style: Style) -> List<Text> {
-  @tags.map(tag => @spell_tag(tag, style)) + unknown_if(@has_unknown_tag)
+fn Draft.spell(self, style: Style) -> Story {
+  Story {
+    writer: "Quill",
+    recipient: "Juniper",
+    words: if @is_short { 99 } else { 100 },
+    fandoms: @setting.spell(style),
+    tags: @setting.spell_tags(@tags, style),
+    title: @title,
+  }
 }
 
-fn Sheet.spell_tag(self, tag: Tag, style: Style) -> Text {
+fn Case.spell_recipient(self, style: Style) -> Recipient {
+  Recipient {
+    name: "Juniper",
+    requests: @requests.map(request => request.spell(style)),
+    unwanted: @requested_setting().spell_tags(@unwanted, style),
+  }
+}
+
+fn Setting.spell_tags(self, list: TagList, style: Style) -> List<Text> {
+  list.known.map(tag => @spell_tag(tag, style)) + unknown_if(list.has_unknown)
+}
+
+fn Setting.spell_tag(self, tag: Tag, style: Style) -> Text {
   if style is :nicknames and @understand(tag) is some(:relationship(bond, people)) {
     return nickname(bond, people)
   }
@@ -407,37 +443,28 @@ fn Show.entry(self) -> FandomEntry {
   }
 }
 
-fn World.review(self, gift: Gift, asked: Style = :plain, tagged: Style = :plain) -> Review {
+fn World.review(self, case: Case, asked: Style = :plain, tagged: Style = :plain) -> Review {
   definitions = Definitions {
     fandoms: Show.all.reversed().map(show => show.entry()),
-    relationships: gift.all_tags().flat_map(tag => @nicknames(tag)),
+    relationships: case.all_tags().flat_map(tag => @nicknames(tag)),
     themes: Theme.all.map(theme => @theme_entry(theme)),
   }
 
-  recipient = Recipient {
-    name: "Juniper",
-    requests: gift.requests.map(request => request.spell(asked)),
-    unwanted: gift.dislikes().spell_tags(asked),
+  setup = Setup {
+    min_words: 100,
+    hierarchy: definitions,
+    recipients: [case.spell_recipient(asked)],
   }
 
-  Request { fandoms, tags, .. } = gift.story.spell(tagged)
-  checker = Exchange(Setup { min_words: 100, hierarchy: definitions, recipients: [recipient] })
-  checker.check(Story {
-    writer: "Quill",
-    recipient: "Juniper",
-    words: if gift.is_short { 99 } else { 100 },
-    fandoms,
-    tags,
-    title: gift.title,
-  })
+  Exchange(setup).check(case.story.spell(tagged))
 }
 
 test "the verdict is the model's" (world: World, asked: Style, tagged: Style) {
-  for gift in world.gifts() {
-    review = world.review(gift, asked, tagged)
-    expect review.verdict == world.expected_verdict(gift)
+  for case in world.cases() {
+    review = world.review(case, asked, tagged)
+    expect review.verdict == world.expected_verdict(case)
     if review.verdict is :ask_moderator { expect not review.questions_for_moderator.is_empty() }
-    if review.verdict is :accept and world.first_filled(gift) is some(at) {
+    if review.verdict is :accept and world.first_filled(case) is some(at) {
       expect review.note_for_writer.contains("request {at + 1}.")
     }
   }
@@ -450,16 +477,15 @@ test "the verdict is the model's for a dislike that's close to the story's relat
   group: Group,
 ) {
   tag = Tag.relationship(bond, group)
-  story = Sheet { shows: [:here], tags: [tag] }
+  story = Draft([:here], [tag])
+  others = world.requests.map(other => Prompt(other.shows, other.tags))
   for twist in Twist.all {
     unwanted: List<Tag> = [tag.twisted(twist)]
-    request = Sheet { shows: [:here], tags: [] }
-    others = world.requests.map(other => Sheet { shows: other.shows, tags: other.tags })
-    for gift in [
-      Gift { story, requests: [request] + others, unwanted, is_short: false },
-      Gift { story, requests: [Sheet { ..request, unwanted }], unwanted: [], is_short: false },
+    for case in [
+      Case { story, requests: [Prompt([:here])] + others, unwanted: TagList { known: unwanted } },
+      Case { story, requests: [Prompt([:here], unwanted: unwanted)] },
     ] {
-      expect world.review(gift).verdict == world.expected_verdict(gift)
+      expect world.review(case).verdict == world.expected_verdict(case)
     }
   }
 }
@@ -477,27 +503,21 @@ test "nobody gets a pairing from one show that they ruled out, whichever shows a
     full = Tag.relationship(bond, pair.map(mention => Mention { ..mention, says_show: true }))
     for shows in world.requests.map(request => request.shows) {
       for (tagged, disliked) in [(short, full), (full, short), (short, short)] {
-        story = Sheet { shows: shows + world.own.shows, tags: [tagged] }
-        request = Sheet { shows, tags: [] }
-        for gift in [
-          Gift { story, requests: [request], unwanted: [disliked], is_short: false },
-          Gift {
-            story,
-            requests: [Sheet { ..request, unwanted: [disliked] }],
-            unwanted: [],
-            is_short: false,
-          },
+        story = Draft(shows + world.own.shows, [tagged])
+        for case in [
+          Case { story, requests: [Prompt(shows)], unwanted: TagList { known: [disliked] } },
+          Case { story, requests: [Prompt(shows, unwanted: [disliked])] },
         ] {
-          expect world.review(gift).verdict is not :accept
+          expect world.review(case).verdict is not :accept
         }
       }
     }
   }
 }
 
-fn Gift.has_unclear_sign_up(self) -> Bool {
-  @dislikes().is_unclear()
-    or @requests.any(request => request.is_unclear() or request.dislikes().is_unclear())
+fn Case.has_unclear_sign_up(self) -> Bool {
+  @dislikes().has_unclear
+    or @requests.any(request => request.wanted().is_unclear() or request.dislikes().has_unclear)
 }
 
 test "synonyms, nicknames and the order of characters change nothing, not even a note" (
@@ -505,12 +525,12 @@ test "synonyms, nicknames and the order of characters change nothing, not even a
   asked: Style,
   tagged: Style,
 ) {
-  for gift in world.gifts() {
+  for case in world.cases() {
     // A question quotes an unclear name as it was typed.
-    quotes_a_synonym = (tagged is :synonyms and gift.story.is_unclear())
-      or (asked is :synonyms and gift.has_unclear_sign_up())
+    quotes_a_synonym = (tagged is :synonyms and case.story.content().is_unclear())
+      or (asked is :synonyms and case.has_unclear_sign_up())
     if not quotes_a_synonym {
-      expect world.review(gift, asked, tagged) == world.review(gift)
+      expect world.review(case, asked, tagged) == world.review(case)
     }
   }
 }
@@ -554,18 +574,17 @@ test "a title changes nothing but the recipient's message, even if it reads like
   world: World,
   typed: Text,
 ) {
-  for gift in world.gifts() {
-    untitled = world.review(gift)
-    for title in [typed]
-        + gift.dislikes().spell_tags(:plain)
-        + gift.requests[0].spell_tags(:plain) {
+  for case in world.cases() {
+    untitled = world.review(case)
+    recipient = case.spell_recipient(:plain)
+    for title in [typed] + recipient.unwanted + recipient.requests[0].tags {
       shown = on_one_line(title)
       is_given = not shown.is_empty() and not is_signed_by_quill(shown)
       message = untitled.message_for_recipient.map(text => {
         if is_given { text.replace("ready: ", "ready: “{shown}”, ") } else { text }
       })
 
-      expect world.review(Gift { ..gift, title })
+      expect world.review(Case { ..case, story: Draft { ..case.story, title } })
         == Review { ..untitled, message_for_recipient: message }
     }
   }
@@ -573,69 +592,73 @@ test "a title changes nothing but the recipient's message, even if it reads like
 
 // Unknown tags and shared names.
 
-// A list that an unknown tag can be in. Sheet 0 is the story, and the rest are the requests.
-type Place = shows(sheet: Size) | tags(sheet: Size) | own_dislikes(sheet: Size) | dislikes
+// Where an unknown tag can be. A setting is the story's unless it has a request's position.
+type Place = setting(request: Size?) | list(WhichList)
+type WhichList = story | wanted(request: Size) | unwanted(request: Size) | recipient
 
-fn Gift.places(self) -> List<Place> {
-  var places: List<Place> = [:dislikes]
-  for sheet in 0..=@requests.size { places.append([:shows(sheet), :tags(sheet)]) }
-  for sheet in 1..=@requests.size { places.push(:own_dislikes(sheet)) }
+fn Case.places(self) -> List<Place> {
+  var places: List<Place> = [:list(:recipient), :setting(none), :list(:story)]
+  for at in 0..@requests.size {
+    places.append([:setting(at), :list(:wanted(at)), :list(:unwanted(at))])
+  }
+
   places
 }
 
-fn Gift.sheet(self, at: Size) -> edit Sheet {
-  if at == 0 { @story } else { @requests[at - 1] }
+fn Case.setting(self, request: Size?) -> edit Setting {
+  if request is some(at) { @requests[at].setting } else { @story.setting }
 }
 
-fn Gift.with_unknown(take self, place: Place) -> Gift {
-  var gift = self
+fn Case.list(self, which: WhichList) -> edit TagList {
+  match which {
+    :story => @story.tags
+    :wanted(at) => @requests[at].tags
+    :unwanted(at) => @requests[at].unwanted
+    :recipient => @unwanted
+  }
+}
+
+fn Case.with_unknown(take self, place: Place) -> Case {
+  var case = self
   match place {
-    :shows(at) => gift.sheet(at).has_unknown_show = true
-    :tags(at) => gift.sheet(at).has_unknown_tag = true
-    :own_dislikes(at) => gift.sheet(at).has_unknown_dislike = true
-    :dislikes => gift.has_unknown_dislike = true
+    :setting(request) => case.setting(request).has_unknown = true
+    :list(which) => case.list(which).has_unknown = true
   }
 
-  gift
+  case
 }
 
-// Returns the gift with each thing that an unknown tag in this place might turn out to be. The tags
-// that are likeliest to matter are the themes and those that the gift has somewhere else.
-fn Gift.with_each_meaning(self, place: Place, other: Tag) -> List<Gift> {
+// Returns the case with each thing that an unknown tag in this place might turn out to be. The tags
+// that are likeliest to matter are the themes and those that the case has somewhere else.
+fn Case.with_each_meaning(self, place: Place, other: Tag) -> List<Case> {
   likely = [other] + @all_tags() + Theme.all.map(theme => Tag.theme(theme))
   match place {
-    :shows(at) => Show.all.map(show => {
-      var gift = copy self
-      gift.sheet(at).shows.push(show)
-      gift
+    :setting(request) => Show.all.map(show => {
+      var case = copy self
+      case.setting(request).shows.push(show)
+      case
     })
-    :tags(at) => likely.map(tag => {
-      var gift = copy self
-      gift.sheet(at).tags.push(tag)
-      gift
+    :list(which) => likely.map(tag => {
+      var case = copy self
+      case.list(which).known.push(tag)
+      case
     })
-    :own_dislikes(at) => likely.map(tag => {
-      var gift = copy self
-      gift.sheet(at).unwanted.push(tag)
-      gift
-    })
-    :dislikes => likely.map(tag => Gift { ..self, unwanted: @unwanted + [tag] })
   }
 }
 
 // Adds its show to each name that's unclear without it.
-fn Sheet.clarified(self) -> Sheet {
-  tags = @tags.map(tag => match tag {
+fn Setting.clarified(self, list: TagList) -> TagList {
+  known = list.known.map(tag => match tag {
     :theme(_) => tag
     :person(mention) => Tag.person(@clarify(mention))
     :relationship(bond, group) =>
       Tag.relationship(bond, group.map(mention => @clarify(mention, group)))
   })
 
-  Sheet { ..self, tags }
+  TagList { ..list, known }
 }
 
-fn Sheet.clarify(self, mention: Mention, group: [Mention] = []) -> Mention {
+fn Setting.clarify(self, mention: Mention, group: [Mention] = []) -> Mention {
   if @identify(mention, group) is none { Mention { ..mention, says_show: true } } else { mention }
 }
 
@@ -643,10 +666,10 @@ test "the verdict is the model's, with unknown tags in any one or two places" (
   world: World,
   second: u8,
 ) {
-  for gift in world.gifts() {
-    places = gift.places()
+  for case in world.cases() {
+    places = case.places()
     for place in places {
-      once = gift.with_unknown(place)
+      once = case.with_unknown(place)
       expect world.review(once).verdict == world.expected_verdict(once)
       twice = once.with_unknown(places[Int(second) % places.size])
       expect world.review(twice).verdict == world.expected_verdict(twice)
@@ -661,11 +684,11 @@ test "accept and revise stand, whatever an unknown tag turns out to mean" (
   world: World,
   meant: Tag,
 ) {
-  for gift in world.gifts() {
-    for place in gift.places() {
-      before = world.review(gift.with_unknown(place)).verdict
+  for case in world.cases() {
+    for place in case.places() {
+      before = world.review(case.with_unknown(place)).verdict
       if before is :ask_moderator { continue }
-      for settled in gift.with_each_meaning(place, meant) {
+      for settled in case.with_each_meaning(place, meant) {
         expect world.review(settled).verdict == before
       }
     }
@@ -673,50 +696,52 @@ test "accept and revise stand, whatever an unknown tag turns out to mean" (
 }
 
 test "accept and revise stand, whoever a shared name turns out to mean" (world: World) {
-  for gift in world.gifts() {
-    before = world.review(gift).verdict
+  for case in world.cases() {
+    before = world.review(case).verdict
     if before is :ask_moderator { continue }
-    story = gift.story.clarified()
-    requests = gift.requests.map(request => request.clarified())
-    expect world.review(Gift { ..gift, story }).verdict == before
-    expect world.review(Gift { ..gift, requests }).verdict == before
-    expect world.review(Gift { ..gift, story, requests }).verdict == before
-    unwanted = gift.dislikes().clarified().tags
-    expect world.review(Gift { ..gift, unwanted }).verdict == before
-    expect world.review(Gift { ..gift, story, requests, unwanted }).verdict == before
-    listed = gift.requests.map(request => Sheet {
-      ..request,
-      unwanted: request.dislikes().clarified().tags,
+    story = Draft { ..case.story, tags: case.story.setting.clarified(case.story.tags) }
+    requests = case.requests.map(request => {
+      Prompt { ..request, tags: request.setting.clarified(request.tags) }
     })
 
-    expect world.review(Gift { ..gift, requests: listed }).verdict == before
+    expect world.review(Case { ..case, story }).verdict == before
+    expect world.review(Case { ..case, requests }).verdict == before
+    expect world.review(Case { ..case, story, requests }).verdict == before
+    unwanted = case.requested_setting().clarified(case.unwanted)
+    expect world.review(Case { ..case, unwanted }).verdict == before
+    expect world.review(Case { ..case, story, requests, unwanted }).verdict == before
+    listed = case.requests.map(request => {
+      Prompt { ..request, unwanted: request.setting.clarified(request.unwanted) }
+    })
+
+    expect world.review(Case { ..case, requests: listed }).verdict == before
   }
 }
 
 test "a story is accepted exactly when one request would take it, without the others' lists" (
   world: World,
 ) {
-  for gift in world.gifts() {
-    is_accepted = world.review(gift).verdict is :accept
-    expect is_accepted == gift.requests.any(request => {
+  for case in world.cases() {
+    is_accepted = world.review(case).verdict is :accept
+    expect is_accepted == case.requests.any(request => {
       // An unknown tag keeps the others from being filled, while their shows still settle names.
-      requests = gift.requests.map(other => {
+      requests = case.requests.map(other => {
         if other == request {
           other
         } else {
-          Sheet { ..other, unwanted: [], has_unknown_tag: true }
+          Prompt { setting: other.setting, tags: TagList { ..other.tags, has_unknown: true } }
         }
       })
 
-      world.review(Gift { ..gift, requests }).verdict is :accept
+      world.review(Case { ..case, requests }).verdict is :accept
     })
   }
 }
 
 test "a writer who's told what's missing hears of any tag that wasn't understood" (world: World) {
-  for gift in world.gifts() {
-    for place in [Place.shows(0), Place.tags(0)] {
-      note = world.review(gift.with_unknown(place)).note_for_writer
+  for case in world.cases() {
+    for place in [Place.setting(none), Place.list(:story)] {
+      note = world.review(case.with_unknown(place)).note_for_writer
       if note.contains("still needs") { expect note.contains("“Mystery”") }
     }
   }
