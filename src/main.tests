@@ -6,7 +6,7 @@ const example_stories: [u8] = embed "../example/stories.json"
 const example_report: [u8] = embed "../example/report.txt"
 
 // Runs a test's commands on a machine that starts with the example's files.
-fn with_tool(scene: fn()) {
+pub fn with_tool(scene: fn()) {
   scenarios.run(main, autostart: false, () => {
     write_file("setup", example_setup)
     write_file("stories", example_stories)
@@ -78,61 +78,6 @@ test "a request's own list has to be a list" with scenarios {
     write_file("setup", example_setup.replace(`"tags": ["Sam & Vega"]`, `"unwanted": "Jo"`))
     result = run_command("setup stories")
     expect result.exit_code == 1 and result.stdout == "" and result.stderr.contains("unwanted")
-  })
-}
-
-// A story that fills Wren's request if it's long enough. `title` is any JSON.
-fn story_for_wren(title: Str, words: Int = 1500) -> Text {
-  """
-    \{"writer": "Quill", "recipient": "Wren", "words": {words},
-     "fandoms": ["Starfall"], "tags": ["Sam & Vega"], "title": {title}}
-    """
-}
-
-test "the JSON report only has a title in the recipient's message" with scenarios {
-  stories = [story_for_wren(`"The Long Tide"`), story_for_wren(`"Brief"`, words: 999)]
-  with_tool(() => {
-    write_file("stories", "[{stories.join(",")}]")
-    expect run_command("setup stories --json").stdout == """
-      [
-        \{
-          "writer": "Quill",
-          "recipient": "Wren",
-          "review": \{
-            "verdict": "accept",
-            "note_for_writer": "Your story is accepted. It fills request 1. Thank you!",
-            "questions_for_moderator": [],
-            "message_for_recipient": "Your gift is ready: “The Long Tide”, a story of 1,500 words, set in Starfall."
-          }
-        },
-        \{
-          "writer": "Quill",
-          "recipient": "Wren",
-          "review": \{
-            "verdict": "revise",
-            "note_for_writer": "Please revise your story and send it again.\\n- It has 999 words, and needs at least 1,000.",
-            "questions_for_moderator": []
-          }
-        }
-      ]
-
-      """
-  })
-}
-
-test "a title has to be text" with scenarios {
-  title = each("1984", "null", "true", `["Tide"]`)
-  with_tool(() => {
-    write_file("stories", "[{story_for_wren(title)}]")
-    result = run_command("setup stories")
-    expect result.exit_code == 1 and result.stdout == "" and result.stderr.contains("[0].title")
-  })
-}
-
-test "a title can't forge a line or control the terminal" with scenarios {
-  with_tool(() => {
-    write_file("stories", "[{story_for_wren(`"Up\r\n\u001b[2J"`)}]")
-    expect run_command("setup stories").stdout.contains("ready: “Up [2J”, a story of")
   })
 }
 

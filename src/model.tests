@@ -1,9 +1,7 @@
 // Compares the whole library, from typed tags to the verdict, with a plain model of the spec. The
 // generated world, the model and the spelling of tags are in model/.
-import unicode
-import ../exchange { Review }
 import ./model/rules { expected_verdict }
-import ./model/spelling { Style, review_of, spell_recipient }
+import ./model/spelling { Style, review_of }
 import ./model/world {
   Bond, Case, Draft, Group, Mention, Person, Prompt, Setting, Show, Tag, TagList, Theme, Twist,
   World,
@@ -76,61 +74,6 @@ test "synonyms, nicknames and the order of characters change nothing, not even a
       or (asked is :synonyms and rules.has_unclear_sign_up(case))
     if not quotes_a_synonym {
       expect review_of(world, case, asked, tagged) == review_of(world, case)
-    }
-  }
-}
-
-fn is_direction_mark(c: Char) -> Bool {
-  c is '\u{61c}' | '\u{200e}' | '\u{200f}' | '\u{202a}'..='\u{202e}' | '\u{2066}'..='\u{2069}'
-}
-
-fn is_signed_by_quill(title: Str) -> Bool {
-  var letters = ""
-  for c in unicode.upper(unicode.nfkd(title)).chars {
-    if unicode.is_letter(c) or unicode.is_digit(c) { letters.push_char(c) }
-  }
-
-  letters.contains("QUILL")
-}
-
-// Spaces out the words that show, a character at a time.
-fn on_one_line(title: Str) -> Text {
-  var line = "", word = "", shows = false
-  for c in "{title} ".chars {
-    if not c.is_space() {
-      if unicode.category(c) is :control or is_direction_mark(c) { continue }
-      word.push_char(c)
-      shows = shows or not unicode.is_default_ignorable(c)
-      continue
-    }
-
-    if shows {
-      line.add(if line.is_empty() { word } else { " {word}" })
-    }
-
-    word = ""
-    shows = false
-  }
-
-  line
-}
-
-test "a title changes nothing but the recipient's message, even if it reads like a tag" (
-  world: World,
-  typed: Text,
-) {
-  for case in world.cases() {
-    untitled = review_of(world, case)
-    recipient = spell_recipient(case, :plain)
-    for title in [typed] + recipient.unwanted + recipient.requests[0].tags {
-      shown = on_one_line(title)
-      is_given = not shown.is_empty() and not is_signed_by_quill(shown)
-      message = untitled.message_for_recipient.map(text => {
-        if is_given { text.replace("ready: ", "ready: “{shown}”, ") } else { text }
-      })
-
-      expect review_of(world, Case { ..case, story: Draft { ..case.story, title } })
-        == Review { ..untitled, message_for_recipient: message }
     }
   }
 }
