@@ -1,5 +1,5 @@
 // Decides whether a gift suits its recipient, once everyone's tags have been read.
-part proofs/judge
+part questions, proofs/judge
 
 import ./hierarchy { Hierarchy }
 import ./meaning { Character, Meaning, Relationship }
@@ -82,118 +82,36 @@ pub fn examine(hierarchy: Hierarchy, min_words: Size, wishes: Wishes, gift: Gift
     contents.fills(request.wanted) and contents.passes(request.unwanted)
   })
 
-  var findings = Findings { filled, faults: [], questions: [] }
+  clashes = contents.clashes_with_recipient(hierarchy, wishes)
+  var faults = List<Fault>()
+  if gift.words < min_words { faults.push(:too_short(gift.words, min_words)) }
+  faults.append(clashes.filter_map(clash => clash.fault()))
 
-  if gift.words < min_words { findings.faults.push(:too_short(gift.words, min_words)) }
-  findings.check_unwanted(hierarchy, wishes, contents)
+  // No request's list matters to a story that fills one, and is accepted or sent back as it stands.
+  is_decided = filled is not none and (not faults.is_empty() or contents.passes(wishes.unwanted))
+  open = if is_decided { [] } else { contents.open_requests(hierarchy, wishes.requests) }
 
-  // Once a request is filled, the others' lists only come up if the moderator is asked anyway.
-  lists_matter =
-    filled is none or (findings.faults.is_empty() and not contents.passes(wishes.unwanted))
-  if lists_matter {
-    findings.ask_about_lists(hierarchy, wishes.requests, contents)
+  if filled is none and open.is_empty() and not wishes.requests.is_empty() {
+    faults.push(:unfilled(wishes.requests.map(request => contents.shortfall(hierarchy, request))))
   }
 
-  if filled is none {
-    findings.explain_unfilled(hierarchy, wishes.requests, contents)
-  } else if findings.questions.any(question => question is :perhaps_requested(_)) {
-    findings.ask_about(hierarchy, wishes.requests, contents)
-  }
-
-  might_be_unwanted = not wishes.unwanted.meanings.is_empty()
-  might_sway_a_request = lists_matter and wishes.requests.any(request => {
-    contents.might_fill(hierarchy, request) and (filled is none or not request.unwanted.is_empty())
-  })
-
-  if might_be_unwanted or might_sway_a_request {
-    findings.questions.append(contents.doubts.map(doubt => Question.story_tag(doubt)))
-  }
-
-  findings
+  standing = Standing { is_filled: filled is not none, clashes, open }
+  Findings { filled, faults, questions: standing.questions(hierarchy, wishes, contents) }
 }
 
-fn Findings.check_unwanted(edit self, hierarchy: Hierarchy, wishes: Wishes, contents: Contents) {
-  claim @filled == old @filled
-  claim @is_clean()
-    == ((old self).is_clean()
-      and wishes.unwanted.doubts.is_empty()
-      and every dislike in wishes.unwanted.meanings { not is_hit(dislike, contents.certain) })
-  claim (@faults.size > 0)
-    == (old @faults.size > 0
-      or has_unasked_dislike(hierarchy, contents.certain, contents.doubts, wishes))
+// An entry in a list of dislikes that excludes something on the story.
+data Clash { dislike: Meaning, excuse: Excuse? }
 
-  for dislike in wishes.unwanted.meanings {
-    if not dislike.excludes_any(contents.certain) { continue }
+// The writer can't be blamed for something that a request calls for, or may turn out to.
+type Excuse = called_for | unclear_request
 
-    // The writer can't be blamed for something that their request calls for, or may turn out to.
-    was_requested = wishes.requests.any(request => {
-      contents.might_fill(hierarchy, request) and request.calls_for(hierarchy, dislike)
-    })
-
-    if was_requested {
-      @questions.push(:requested_and_unwanted(dislike))
-    } else if wishes.requests.any(request => contents.might_fill_unclear(hierarchy, request)) {
-      @questions.push(:perhaps_requested(dislike))
-    } else {
-      @faults.push(:unwanted(dislike))
-    }
-  }
-
-  @questions.append(wishes.unwanted.doubts.map(doubt => Question.unwanted_tag(doubt)))
+fn Clash.fault(self) -> Fault? {
+  if @excuse is none { :unwanted(@dislike) } else { none }
 }
 
-// Asks about the list of each request that the story might fill.
-fn Findings.ask_about_lists(edit self, hierarchy: Hierarchy, requests: [Wish], contents: Contents) {
-  claim (@questions.size > 0)
-    == (old @questions.size > 0 or any request in requests {
-      contents.might_fill(hierarchy, request)
-        and (request.unwanted.doubts.size > 0
-          or any dislike in request.unwanted.meanings { is_hit(dislike, contents.certain) })
-    })
-
-  for at, request in requests {
-    if not contents.might_fill(hierarchy, request) { continue }
-    for dislike in request.unwanted.meanings {
-      if not dislike.excludes_any(contents.certain) { continue }
-
-      // It didn't bar the request, so that either calls for it or is unclear.
-      if request.calls_for(hierarchy, dislike) {
-        @questions.push_unique(:requested_and_unwanted(dislike))
-      } else {
-        @questions.push_unique(:perhaps_requested(dislike))
-      }
-    }
-
-    @questions.append(request.unwanted.doubts.map(doubt => Question.unwanted_in_request(at, doubt)))
-  }
-}
-
-fn Findings.explain_unfilled(
-  edit self,
-  hierarchy: Hierarchy,
-  requests: [Wish],
-  contents: Contents,
-) {
-  if requests.is_empty() {
-    @questions.push(:no_requests)
-  } else if not requests.any(request => contents.might_fill(hierarchy, request)) {
-    @faults.push(:unfilled(requests.map(request => contents.shortfall(hierarchy, request))))
-  } else {
-    @ask_about(hierarchy, requests, contents)
-  }
-}
-
-// Asks about the unclear tags in each request that the story might fill.
-fn Findings.ask_about(edit self, hierarchy: Hierarchy, requests: [Wish], contents: Contents) {
-  claim (@questions.size > 0)
-    == (old @questions.size > 0
-      or requests.any(request => contents.might_fill_unclear(hierarchy, request)))
-
-  for at, request in requests {
-    if contents.might_fill(hierarchy, request) {
-      @questions.append(request.wanted.doubts.map(doubt => Question.request_tag(at, doubt)))
-    }
-  }
+fn Wish.excuse_for(self, hierarchy: Hierarchy, dislike: Meaning) -> Excuse? {
+  if @calls_for(hierarchy, dislike) { return :called_for }
+  if @wanted.doubts.is_empty() { none } else { :unclear_request }
 }
 
 fn Wish.calls_for(self, hierarchy: Hierarchy, dislike: Meaning) -> Bool {
@@ -239,6 +157,39 @@ fn Contents.shortfall(self, hierarchy: Hierarchy, request: Wish) -> Shortfall {
     missing: request.wanted.meanings.filter(wanted => not @certain.has(wanted)),
     barred_by: request.unwanted.meanings.filter(entry => @is_barred_by(hierarchy, request, entry)),
   }
+}
+
+// Returns the entries of a list of dislikes that certainly exclude something on the story.
+fn Contents.hits(self, unwanted: Tags) -> List<Meaning> {
+  unwanted.meanings.filter(dislike => dislike.excludes_any(@certain))
+}
+
+fn Contents.clashes_with_recipient(self, hierarchy: Hierarchy, wishes: Wishes) -> List<Clash> {
+  claim (result.size > 0) == any dislike in wishes.unwanted.meanings { is_hit(dislike, @certain) }
+  claim (any clash in result { clash.excuse is none })
+    == has_unasked_dislike(hierarchy, @certain, @doubts, wishes)
+
+  @hits(wishes.unwanted).map(dislike => {
+    Clash { dislike, excuse: @best_excuse(hierarchy, wishes.requests, dislike) }
+  })
+}
+
+// Any request that the story might fill can excuse an entry in the recipient's list.
+fn Contents.best_excuse(self, hierarchy: Hierarchy, requests: [Wish], dislike: Meaning) -> Excuse? {
+  claim (result is none) == every request in requests {
+    if is_in_reach(hierarchy, @certain, @doubts, request) {
+      cannot_ask_for(hierarchy, request, dislike)
+    }
+  }
+
+  var best: Excuse? = none
+  for request in requests {
+    if not @might_fill(hierarchy, request) { continue }
+    best = request.excuse_for(hierarchy, dislike) else best
+    if best == :called_for { break }
+  }
+
+  best
 }
 
 // The terms of the claims. `present` is all that a story's clear tags imply.
