@@ -271,9 +271,8 @@ spec fn leads_up(hierarchy: Hierarchy, chain: [Meaning]) -> Bool {
 // Whether the story is accepted, though this is on the recipient's list or on that request's.
 spec fn is_accepted_despite(findings: Findings, wishes: Wishes, dislike: Meaning) -> Bool {
   findings.accepted_for() is some(at)
-    and at < wishes.requests.size
     and (wishes.unwanted.meanings.has(dislike)
-      or wishes.requests[at].unwanted.meanings.has(dislike))
+      or (at < wishes.requests.size and wishes.requests[at].unwanted.meanings.has(dislike)))
 }
 
 // However many levels lie between a story's tag and an unwanted theme, the story isn't accepted.
@@ -287,10 +286,6 @@ pub proof fn nothing_beneath_an_unwanted_theme_is_accepted(
   require leads_up(hierarchy, chain), gift.tags.meanings.has(chain[0])
 
   spec dislike = chain[chain.size - 1]
-  claim if wishes.unwanted.meanings.has(dislike) {
-    examine(hierarchy, min_words, wishes, gift).verdict() is not :accept
-  }
-
   claim not is_accepted_despite(examine(hierarchy, min_words, wishes, gift), wishes, dislike)
 
   if hierarchy.implied_by(gift.tags.meanings) returns present {
