@@ -231,7 +231,7 @@ pub proof fn a_title_only_changes_the_message(checker: Exchange, story: Story) {
 }
 
 pub proof fn a_blank_title_is_no_title(checker: Exchange, story: Story) {
-  require story.title is some(typed) and announcement.tidy_title(typed).is_empty()
+  require story.title is some(typed) and announcement.shown_title(typed).is_empty()
   claim if checker.check(story) returns blank
       and checker.check(Story { ..story, title: none }) returns untitled {
     blank == untitled

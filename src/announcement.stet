@@ -1,6 +1,6 @@
 // The message that tells a recipient about their gift. It's built from their own request and the
 // story's length and title, so the title is all that the writer typed that can get into it.
-import unicode
+import ./cleanup
 import ./names { Name }
 import ./notes
 
@@ -9,8 +9,8 @@ import ./notes
 pub fn write(fandoms: [Text], words: Size, writer: Name, title: Text? = none) -> Text {
   // A title is only ever left out if it's blank, or it or the message would name the writer.
   claim if title is some(typed)
-      and not tidy_title(typed).is_empty()
-      and not has_letters_of(tidy_title(typed), writer)
+      and not shown_title(typed).is_empty()
+      and not has_letters_of(shown_title(typed), writer)
       and not mentions(titled_wording(fandoms, words, typed), writer) {
     result == titled_wording(fandoms, words, typed)
   } else {
@@ -21,7 +21,7 @@ pub fn write(fandoms: [Text], words: Size, writer: Name, title: Text? = none) ->
   if not fandoms.is_empty() { story.add(", set in {fandoms.join(" and ")}") }
 
   if title is some(typed) {
-    shown = tidy_title(typed)
+    shown = shown_title(typed)
     titled = "Your gift is ready: “{shown}”, {story}."
     if not shown.is_empty() and not has_letters_of(shown, writer) and not mentions(titled, writer) {
       return titled
@@ -33,22 +33,8 @@ pub fn write(fandoms: [Text], words: Size, writer: Name, title: Text? = none) ->
     else panic("no name is in both of the last two wordings, which share no character")
 }
 
-// Returns the title as it's shown, which is empty if it's blank. It loses its control characters
-// and its direction marks, which can make "lliuQ" display as "Quill".
-pub fn tidy_title(typed: Str) -> Text {
-  var safe = ""
-  for c in typed.chars {
-    if c.is_space() or not is_control(c) { safe.push_char(c) }
-  }
-
-  names.as_shown(safe)
-}
-
-// Unicode's category Cc, and its property Bidi_Control.
-fn is_control(c: Char) -> Bool {
-  unicode.category(c) is :control
-    or c is '\u{61c}' | '\u{200e}' | '\u{200f}' | '\u{202a}'..='\u{202e}' | '\u{2066}'..='\u{2069}'
-}
+// It's empty if the title is blank.
+pub fn shown_title(typed: Str) -> Text { cleanup.visible_words(cleanup.without_controls(typed)) }
 
 // This is too loose for a whole message, where "gift is" has the letters of "Tis".
 fn has_letters_of(title: Str, name: Str) -> Bool {
@@ -64,7 +50,7 @@ pub fn mentions(text: Str, name: Str) -> Bool {
 // The rest is only for the claim. It isn't `spec`, since `mentions` can't take a proof's text.
 
 fn titled_wording(fandoms: [Text], words: Size, title: Str) -> Text {
-  start = "Your gift is ready: “{tidy_title(title)}”, a story of {notes.word_count(words)}"
+  start = "Your gift is ready: “{shown_title(title)}”, a story of {notes.word_count(words)}"
   if fandoms.is_empty() { "{start}." } else { "{start}, set in {fandoms.join(" and ")}." }
 }
 

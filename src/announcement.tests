@@ -1,4 +1,6 @@
 // The message for a story that has no title. titles.tests has the rest.
+import unicode
+
 expect write(["Starfall"], 1200, "Quill")
   == "Your gift is ready: a story of 1,200 words, set in Starfall."
 

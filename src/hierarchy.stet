@@ -1,6 +1,7 @@
 // The moderator's tag hierarchy: what each spelling can mean, and what each meaning implies.
 import graph
 import json { Json }
+import ./cleanup
 import ./meaning { Bond, Character, Meaning, Relationship }
 import ./names { Name }
 import ./notation { tag_key }
@@ -116,7 +117,9 @@ pub fn Hierarchy.is_character(self, typed: Str) -> Bool { not @characters_named(
 pub fn Hierarchy.label(self, meaning: Meaning) -> Text {
   match meaning {
     :fandom(name) => name
-    :theme(name) => names.as_shown(name)
+    // A fandom's or a character's name is cleaned up on loading, since it's sorted and joined to
+    // others. A theme's is kept as typed, since the setup's errors and the claims use it that way.
+    :theme(name) => cleanup.visible_words(name)
     :character(character) => @qualified(character.name, character)
     :relationship(relationship) => @member_labels(relationship).join(relationship.bond.sign)
   }
@@ -224,7 +227,7 @@ fn Hierarchy.add_fandoms(edit self, fandoms: [FandomEntry]) {
 
   check_main_names(fandoms.map(fandom => fandom.spellings()))
   for fandom in fandoms {
-    @fandoms.add(fandom.spellings(), :fandom(names.as_shown(fandom.name)))
+    @fandoms.add(fandom.spellings(), :fandom(cleanup.visible_words(fandom.name)))
     @add_characters(fandom)
   }
 }
@@ -234,9 +237,9 @@ fn Hierarchy.add_characters(edit self, fandom: FandomEntry) {
   claim if (old self).has_no_themes() { @has_no_themes() }
 
   check_main_names(fandom.characters.map(entry => entry.spellings()))
-  fandom_names = fandom.spellings().map(typed => names.as_shown(typed))
+  fandom_names = fandom.spellings().map(typed => cleanup.visible_words(typed))
   for entry in fandom.characters {
-    character = Character { name: names.as_shown(entry.name), fandom: fandom_names[0] }
+    character = Character { name: cleanup.visible_words(entry.name), fandom: fandom_names[0] }
     var spellings = entry.spellings()
     for fandom_name in fandom_names {
       spellings.append(entry.spellings().map(name => with_fandom(name, fandom_name)))
@@ -245,7 +248,7 @@ fn Hierarchy.add_characters(edit self, fandom: FandomEntry) {
     @tags.add(spellings, :character(character))
     @characters.add(spellings, :character(character))
     if not entry.synonyms.is_empty() {
-      @synonyms[character] = entry.synonyms.map(typed => names.as_shown(typed))
+      @synonyms[character] = entry.synonyms.map(typed => cleanup.visible_words(typed))
     }
   }
 }

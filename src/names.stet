@@ -1,6 +1,7 @@
 // How the names and tags that people type are compared.
 import text_search
 import unicode
+import ./cleanup
 
 // A name that shows as something.
 pub type Name = Text where not is_blank(it), "can't be blank"
@@ -22,7 +23,7 @@ pub fn key(typed: Str) -> Text {
     }
   }
 
-  folded = unicode.name_key(tidy(visible))
+  folded = unicode.name_key(cleanup.single_spaced(visible))
   if folded.contains("{dot_above}") { without_dots_on_i(folded) } else { folded }
 }
 
@@ -64,14 +65,6 @@ const styled_alphabets: List<Char> = [
 ].join("").char_list()
 
 fn unstyled(c: Char) -> Char? { styled_alphabets.find(c).map(at => Char(u8('a' + at % 26))) }
-
-// Puts the text on one line, with single spaces.
-pub fn tidy(typed: Str) -> Text { unicode.words(typed).join(" ") }
-
-// Like `tidy`, but it also drops a word that's all invisible, which would show as an extra space.
-pub fn as_shown(typed: Str) -> Text { unicode.words(typed).filter(word => shows(word)).join(" ") }
-
-fn shows(word: Str) -> Bool { word.chars.any(c => not unicode.is_default_ignorable(c)) }
 
 expect key("  Found\u{a0} FAMILY\n") == "found family"
 expect key("Ship’s Cat") == key("ship's cat")

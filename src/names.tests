@@ -2,7 +2,8 @@
 // those are.
 test "a name is blank only if nothing in it shows" (typed: Text) {
   is_visible = typed.char_list().any(c => not c.is_space() and not unicode.is_default_ignorable(c))
-  expect is_blank(typed) == not is_visible and as_shown(typed).is_empty() == not is_visible
+  expect is_blank(typed) == not is_visible
+    and cleanup.visible_words(typed).is_empty() == not is_visible
 }
 
 test "one character that shows is enough, and it makes another name" {

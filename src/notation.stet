@@ -1,4 +1,5 @@
 // How a relationship is written: "Sam/Mira" is a romance, and "Sam & Mira" is a friendship.
+import ./cleanup
 import ./meaning { Bond }
 import ./names
 
@@ -21,7 +22,7 @@ pub fn tag_key(typed: Str) -> Text {
 pub fn can_join(parts: [Text], bond: Bond) -> Bool {
   split(parts.join(bond.sign)) is some(joined)
     and joined.bond == bond
-    and joined.parts.sorted() == parts.map(part => names.tidy(part)).sorted()
+    and joined.parts.sorted() == parts.map(part => cleanup.single_spaced(part)).sorted()
 }
 
 fn split_at(typed: Str, sign: u8, bond: Bond) -> Joined? {
@@ -30,11 +31,11 @@ fn split_at(typed: Str, sign: u8, bond: Bond) -> Joined? {
 
   var parts = List<Text>(), start = 0
   for cut in cuts {
-    parts.push(names.tidy(typed[start..cut]))
+    parts.push(cleanup.single_spaced(typed[start..cut]))
     start = cut + 1
   }
 
-  parts.push(names.tidy(typed[start..]))
+  parts.push(cleanup.single_spaced(typed[start..]))
   Joined { bond, parts: parts.sorted_by(each => names.key(each)) }
 }
 

@@ -14,7 +14,8 @@ test "a tag splits into the parts that were joined, in any order" (parts: Parts,
   typed: List<Text> = parts.map(part => part.typed())
   joined = split(typed.join(bond.sign))
   expect joined?.bond == bond
-  expect joined.map(each => each.parts.sorted()) == typed.map(part => names.tidy(part)).sorted()
+  expect joined.map(each => each.parts.sorted())
+    == typed.map(part => cleanup.single_spaced(part)).sorted()
   expect split(typed.reversed().join(bond.sign)) == joined
 }
 

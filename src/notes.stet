@@ -1,8 +1,8 @@
 // Puts findings into words for the writer and for the moderator. Neither is for the recipient.
+import ./cleanup
 import ./hierarchy { Hierarchy }
 import ./judge { Fault, Findings, Gift, Question, Shortfall, Wish }
 import ./meaning { Meaning }
-import ./names
 import ./notation
 import ./tags { Doubt }
 
@@ -28,7 +28,7 @@ pub fn for_moderator(hierarchy: Hierarchy, findings: Findings) -> List<Text> {
 
 pub const please_wait = "The moderator needs to look at this before your story can be accepted."
 
-pub fn quote(typed: Str) -> Text { "“{names.tidy(typed)}”" }
+pub fn quote(typed: Str) -> Text { "“{cleanup.single_spaced(typed)}”" }
 
 pub fn word_count(words: Size) -> Text {
   "{words.with_commas()} {if words == 1 { "word" } else { "words" }}"

@@ -2,7 +2,7 @@
 import json { Json }
 import printf
 import ../exchange { Review, Story, Verdict }
-import ./names
+import ./cleanup
 
 pub data Entry { writer: Text, recipient: Text, review: Review }
 
@@ -18,7 +18,7 @@ pub fn as_text(entries: [Entry]) -> Text {
   var text = ""
   for at, entry in entries {
     review = entry.review
-    people = "{names.tidy(entry.writer)} for {names.tidy(entry.recipient)}"
+    people = "{cleanup.single_spaced(entry.writer)} for {cleanup.single_spaced(entry.recipient)}"
     add_line(edit text, "{at + 1}. {people}: {heading(review.verdict)}")
     add_section(edit text, "To the writer", review.note_for_writer)
     add_section(edit text, "To the moderator", review.questions_for_moderator.join("\n"))

@@ -3,7 +3,7 @@ import json
 import unicode
 import server/scenarios { run_command, write_file }
 import ../exchange { Name, Request, Review, Story }
-import ./announcement { tidy_title, write }
+import ./announcement { shown_title, write }
 import ./main { with_tool }
 import ./model/spelling { review_of, spell_recipient }
 import ./model/title_rules { is_signed_by_quill, on_one_line }
@@ -223,9 +223,9 @@ test "any two forms of a letter are the same letter, and no others are" {
   }
 }
 
-// The proof that a blank title is no title takes `tidy_title`'s word for which those are.
+// The proof that a blank title is no title takes `shown_title`'s word for which those are.
 test "a title that shows nothing is blank" (typed: Text) {
-  if names.is_blank(typed) { expect tidy_title(typed) == "" }
+  if names.is_blank(typed) { expect shown_title(typed) == "" }
 }
 
 test "a title loses every direction mark and control character, and nothing else" {
