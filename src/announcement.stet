@@ -3,6 +3,7 @@
 import ./cleanup
 import ./names { Name }
 import ./notes
+import ./signature { has_letters_of, mentions }
 
 // The writer's name is only used to keep it out, as when it's in the title, or is a pen name that's
 // part of the fandom's name.
@@ -35,17 +36,6 @@ pub fn write(fandoms: [Text], words: Size, writer: Name, title: Text? = none) ->
 
 // It's empty if the title is blank.
 pub fn shown_title(typed: Str) -> Text { cleanup.visible_words(cleanup.without_controls(typed)) }
-
-// This is too loose for a whole message, where "gift is" has the letters of "Tis".
-fn has_letters_of(title: Str, name: Str) -> Bool {
-  letters = names.plain_letters(name)
-  not letters.is_empty() and names.plain_letters(title).contains(letters)
-}
-
-// Even part of a longer word counts, since many scripts put no spaces between words.
-pub fn mentions(text: Str, name: Str) -> Bool {
-  text.contains(name) or names.key(text).contains(names.key(name))
-}
 
 // The rest is only for the claim. It isn't `spec`, since `mentions` can't take a proof's text.
 

@@ -1,5 +1,4 @@
 // How the names and tags that people type are compared.
-import text_search
 import unicode
 import ./cleanup
 
@@ -40,36 +39,8 @@ fn without_dots_on_i(folded: Str) -> Text {
   unicode.nfc(plain)
 }
 
-// Returns just the letters and digits, without their case, accents or style. It's far looser than
-// `key`, so it's for spotting a name in a title, and not for telling two names apart.
-pub fn plain_letters(typed: Str) -> Text {
-  var letters = ""
-  for c in unicode.nfkd(typed).chars {
-    if unstyled(c) is some(plain) {
-      letters.push_char(plain)
-    } else if (unicode.is_letter(c) or unicode.is_digit(c)) and not is_apostrophe_letter(c) {
-      letters.push_char(c)
-    }
-  }
-
-  // The search's folding also knows the accents that are part of a letter, as in ø and ł.
-  text_search.fold(key(letters))
-}
-
-// Unicode counts ʼ and the marks that look like it as letters.
-fn is_apostrophe_letter(c: Char) -> Bool { c is '\u{2b9}'..='\u{2bf}' }
-
-// The styled alphabets that NFKD leaves alone, each from A to Z. There's no small capital X.
-const styled_alphabets: List<Char> = [
-  "ᴀʙᴄᴅᴇꜰɢʜɪᴊᴋʟᴍɴᴏᴘꞯʀꜱᴛᴜᴠᴡxʏᴢ", "🅐🅑🅒🅓🅔🅕🅖🅗🅘🅙🅚🅛🅜🅝🅞🅟🅠🅡🅢🅣🅤🅥🅦🅧🅨🅩", "🅰🅱🅲🅳🅴🅵🅶🅷🅸🅹🅺🅻🅼🅽🅾🅿🆀🆁🆂🆃🆄🆅🆆🆇🆈🆉",
-].join("").char_list()
-
-fn unstyled(c: Char) -> Char? { styled_alphabets.find(c).map(at => Char(u8('a' + at % 26))) }
-
 expect key("  Found\u{a0} FAMILY\n") == "found family"
 expect key("Ship’s Cat") == key("ship's cat")
 expect key("Zoe\u{308}") == key("ZOË") and key("Zoë") != key("Zoe")
 expect key("Drown\u{200b}ing") == "drowning"
-expect plain_letters("Ｚoë_OʼNeil #2") == "zoeoneil2" and plain_letters("???") == ""
-expect plain_letters("ᴀᴢ 🅐🅩 🅰🆉") == "azazaz"
 expect is_blank(" \u{200b}\t") and not is_blank("?")
