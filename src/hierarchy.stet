@@ -113,6 +113,11 @@ pub fn Hierarchy.characters_named(self, typed: Str) -> [Meaning] { @characters.f
 
 pub fn Hierarchy.is_character(self, typed: Str) -> Bool { not @characters_named(typed).is_empty() }
 
+// Whether every part of a tag is a character's name.
+pub fn Hierarchy.are_characters(self, parts: [Text]) -> Bool {
+  parts.all(part => @is_character(part))
+}
+
 // Returns the name to show people. A character's has its fandom too, if the name alone is shared.
 pub fn Hierarchy.label(self, meaning: Meaning) -> Text {
   match meaning {
@@ -287,7 +292,7 @@ fn Hierarchy.misleads(self, synonym: Str, relationship: Relationship) -> Bool {
 // Returns the parts of a nickname that are characters' names. If some part isn't one, only the
 // casts of these fandoms count, so that a Pepper elsewhere doesn't rule out "Salt & Pepper".
 fn Hierarchy.names_among(self, parts: [Text], fandoms: [Text]) -> List<Text> {
-  if parts.all(part => @is_character(part)) { return parts }
+  if @are_characters(parts) { return parts }
   parts.filter(part => @characters_named(part).any(meaning => {
     meaning is :character(character) and fandoms.has(character.fandom)
   }))

@@ -114,8 +114,7 @@ fn describe_need(hierarchy: Hierarchy, name: Str, wanted: Meaning) -> Text {
 // A relationship doesn't have to be listed, so long as its members are.
 fn could_be_tag(hierarchy: Hierarchy, name: Str) -> Bool {
   not hierarchy.tags_named(name).is_empty()
-    or (notation.split(name) is some(joined)
-      and joined.parts.all(part => hierarchy.is_character(part)))
+    or (notation.split(name) is some(joined) and hierarchy.are_characters(joined.parts))
 }
 
 // Returns the usual name for something that's missing, unless it would be misread once the writer

@@ -91,13 +91,11 @@ fn Tags.add_tag(edit self, hierarchy: Hierarchy, setting: Setting, typed: Str) {
 
   candidates = setting.narrow(hierarchy.tags_named(typed))
   joined = notation.split(typed) else return @add(typed, :tag, candidates)
-  if joined.parts.any(part => hierarchy.is_character(part))
-      and candidates.all(listed => setting.sets_aside(hierarchy, listed, joined)) {
-    @add_relationship(hierarchy, setting, joined)
-  } else if setting.is_torn(hierarchy, candidates, joined) {
-    @doubts.push_unique(Doubt { typed, expected: :tag, candidates, or_bond: joined.bond })
-  } else {
-    @add(typed, :tag, candidates)
+  match setting.choose_reading(hierarchy, joined, candidates) {
+    :as_listed => @add(typed, :tag, candidates)
+    :as_names => @add_relationship(hierarchy, setting, joined)
+    :either =>
+      @doubts.push_unique(Doubt { typed, expected: :tag, candidates, or_bond: joined.bond })
   }
 }
 
@@ -202,39 +200,51 @@ fn home_of(meaning: Meaning) -> Text? {
   if meaning is :character(character) { character.fandom } else { none }
 }
 
-fn Setting.has_all_named(self, hierarchy: Hierarchy, joined: notation.Joined) -> Bool {
-  joined.parts.all(part => hierarchy.characters_named(part).any(named => @allows(named)))
-}
+// A tag that has a / or an & means what's listed under its whole spelling, or the relationship
+// between the characters that it names. If it could be either, the moderator is asked.
+type Reading = as_listed | as_names | either
 
-// Whether the names in a tag overrule something that's listed under its spelling. A nickname is set
-// aside if it's made of names alone, or if one of them could mean someone else in this setting. A
-// character is set aside if they're from elsewhere, and the people named are all from here.
-fn Setting.sets_aside(
+// `listed` is what the hierarchy has under the whole spelling, narrowed to this setting.
+fn Setting.choose_reading(
   self,
   hierarchy: Hierarchy,
-  listed: Meaning,
   joined: notation.Joined,
-) -> Bool {
-  if listed is :character(visitor) {
-    return not @has(visitor) and @has_all_named(hierarchy, joined)
+  listed: [Meaning],
+) -> Reading {
+  // It names nobody, as with "Hurt/Comfort".
+  if not joined.parts.any(part => hierarchy.is_character(part)) { return :as_listed }
+
+  // It isn't listed at all, or only as a nickname that its names overrule.
+  if listed.all(meaning => @overrules_nickname(hierarchy, joined, meaning)) { return :as_names }
+
+  // It names people from this setting. Only a theme, or a character from here, is as likely.
+  if @has_all_named(hierarchy, joined) {
+    has_rival = listed.any(meaning => meaning is not :relationship(_) and @allows(meaning))
+    return if has_rival { :either } else { :as_names }
   }
 
+  // Its names don't fit this setting. They only count if all are known, and nothing listed fits.
+  if listed.any(meaning => @allows(meaning)) { return :as_listed }
+  if hierarchy.are_characters(joined.parts) { :either } else { :as_listed }
+}
+
+// Whether what's listed is a nickname that's made of names alone, or that has a name that could
+// mean someone else in this setting.
+fn Setting.overrules_nickname(
+  self,
+  hierarchy: Hierarchy,
+  joined: notation.Joined,
+  listed: Meaning,
+) -> Bool {
   :relationship(nicknamed) = listed else return false
-  joined.parts.all(part => hierarchy.is_character(part))
+  hierarchy.are_characters(joined.parts)
     or joined.parts.any(part => hierarchy.characters_named(part).any(named => {
       named is :character(character) and @has(character) and not nicknamed.members.has(character)
     }))
 }
 
-// Whether the relationship that a tag spells out fits this setting as well as its candidates do.
-fn Setting.is_torn(
-  self,
-  hierarchy: Hierarchy,
-  candidates: [Meaning],
-  joined: notation.Joined,
-) -> Bool {
-  if candidates.any(listed => @allows(listed)) { return @has_all_named(hierarchy, joined) }
-  joined.parts.all(part => hierarchy.is_character(part))
+fn Setting.has_all_named(self, hierarchy: Hierarchy, joined: notation.Joined) -> Bool {
+  joined.parts.all(part => hierarchy.characters_named(part).any(named => @allows(named)))
 }
 
 // The terms of the claims.
