@@ -9,6 +9,7 @@ import json { Json }
 import ./src/announcement
 import ./src/hierarchy { Hierarchy }
 import ./src/judge { Gift, Wish, Wishes }
+import ./src/labels
 import ./src/meaning
 import ./src/names
 import ./src/notes { quote }
@@ -154,7 +155,7 @@ pub fn Exchange.check(self, story: Story) -> Review {
 }
 
 fn Exchange.announce(self, request: tags.Tags, story: Story) -> Text {
-  fandoms = request.fandoms().map(fandom => @hierarchy.label(fandom))
+  fandoms = request.fandoms().map(fandom => labels.label(@hierarchy, fandom))
   announcement.write(fandoms, story.words, story.writer, story.title)
 }
 

@@ -118,54 +118,8 @@ pub fn Hierarchy.are_characters(self, parts: [Text]) -> Bool {
   parts.all(part => @is_character(part))
 }
 
-// Returns the name to show people. A character's has its fandom too, if the name alone is shared.
-pub fn Hierarchy.label(self, meaning: Meaning) -> Text {
-  match meaning {
-    :fandom(name) => name
-    // A fandom's or a character's name is cleaned up on loading, since it's sorted and joined to
-    // others. A theme's is kept as typed, since the setup's errors and the claims use it that way.
-    :theme(name) => cleanup.visible_words(name)
-    :character(character) => @qualified(character.name, character)
-    :relationship(relationship) => @member_labels(relationship).join(relationship.bond.sign)
-  }
-}
-
-fn Hierarchy.qualified(self, name: Str, character: Character) -> Text {
-  if @tags_named(name).size == 1 { name } else { with_fandom(name, character.fandom) }
-}
-
-// Returns the members' main names, with a synonym in place of each that would be misread.
-fn Hierarchy.member_labels(self, relationship: Relationship) -> List<Text> {
-  main_names = relationship.members.map(member => @qualified(member.name, member))
-  if notation.can_join(main_names, relationship.bond) { return main_names }
-
-  // A stray ( is only misread beside a stray ). So the signs are replaced first, and if that isn't
-  // enough, either kind of stray as well.
-  for neighbor in ["", ")", "("] {
-    var labels = copy main_names
-    for at, member in relationship.members {
-      if notation.can_join([labels[at], neighbor], relationship.bond) { continue }
-      for synonym in @clear_synonyms(member) {
-        if not notation.can_join([synonym, neighbor], relationship.bond) { continue }
-        labels[at] = synonym
-
-        // Try the next if the whole tag is now a theme's name, or a character's.
-        listed = @tags_named(labels.join(relationship.bond.sign))
-        if listed.all(meaning => meaning is :relationship(_)) { break }
-      }
-    }
-
-    if notation.can_join(labels, relationship.bond) { return labels }
-  }
-
-  main_names
-}
-
-// Returns the synonyms that can only mean this character, once any shared one has their fandom.
-fn Hierarchy.clear_synonyms(self, character: Character) -> List<Text> {
-  (@synonyms.get(character) else [])
-    .map(synonym => @qualified(synonym, character))
-    .filter(name => @characters_named(name) == [:character(character)])
+pub fn Hierarchy.synonyms_of(self, character: Character) -> [Text] {
+  @synonyms.get(character) else []
 }
 
 // Whether having `narrow` means having `broad`, in one step. A relationship implies its members,
@@ -258,7 +212,7 @@ fn Hierarchy.add_characters(edit self, fandom: FandomEntry) {
   }
 }
 
-fn with_fandom(name: Str, fandom: Str) -> Text { "{name} ({fandom})" }
+pub fn with_fandom(name: Str, fandom: Str) -> Text { "{name} ({fandom})" }
 
 fn Hierarchy.add_relationship(edit self, entry: RelationshipEntry) {
   claim if (old self).has_no_themes() { @has_no_themes() }

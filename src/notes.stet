@@ -2,8 +2,8 @@
 import ./cleanup
 import ./hierarchy { Hierarchy }
 import ./judge { Fault, Findings, Gift, Question, Shortfall, Wish }
+import ./labels { label }
 import ./meaning { Meaning }
-import ./notation
 import ./tags { Doubt }
 
 pub fn for_writer(hierarchy: Hierarchy, requests: [Wish], gift: Gift, findings: Findings) -> Text {
@@ -67,7 +67,7 @@ fn describe_dislike(hierarchy: Hierarchy, gift: Gift, dislike: Meaning) -> Text 
     tag != dislike and dislike.excludes_any(hierarchy.implied_by([tag]))
   })
 
-  var text = quote(hierarchy.label(dislike))
+  var text = quote(label(hierarchy, dislike))
   if not narrower.is_empty() {
     text.add(", which includes {list(hierarchy, narrower, "and")}")
   }
@@ -90,7 +90,7 @@ fn describe_unfilled(
     if not shortfall.missing.is_empty() {
       hints = shortfall.missing.filter_map(wanted => near_miss(hierarchy, gift, wanted))
       needs = shortfall.missing.map(wanted => {
-        describe_need(hierarchy, name_to_add(hierarchy, requests[at], gift, wanted), wanted)
+        describe_need(hierarchy, labels.name_to_add(hierarchy, requests[at], gift, wanted), wanted)
       })
 
       sentences.push("Request {at + 1} still needs {join(needs, "and")}.{hints.join("")}")
@@ -104,41 +104,13 @@ fn describe_unfilled(
   sentences
 }
 
-// A name that either of a story's lists would take has its kind first, to say which it goes in.
+// The kind comes first if it's needed to say which of the story's lists the name goes in.
 fn describe_need(hierarchy: Hierarchy, name: Str, wanted: Meaning) -> Text {
-  fits_both_lists = not hierarchy.fandoms_named(name).is_empty()
-    and (wanted is not :fandom(_) or could_be_tag(hierarchy, name))
-  if fits_both_lists { "the {kind_of(wanted)} {quote(name)}" } else { quote(name) }
-}
-
-// A relationship doesn't have to be listed, so long as its members are.
-fn could_be_tag(hierarchy: Hierarchy, name: Str) -> Bool {
-  not hierarchy.tags_named(name).is_empty()
-    or (notation.split(name) is some(joined) and hierarchy.are_characters(joined.parts))
-}
-
-// Returns the usual name for something that's missing, unless it would be misread once the writer
-// has added the request's fandoms, or changed to them. Then it's the request's own spelling, which
-// more fandoms can make unclear, but can't give another meaning.
-fn name_to_add(hierarchy: Hierarchy, request: Wish, gift: Gift, wanted: Meaning) -> Text {
-  label = hierarchy.label(wanted)
-  if wanted is :fandom(_) { return label }
-
-  requested = request.wanted.fandoms()
-  settings = [requested, requested + gift.tags.fandoms()]
-  if not settings.any(fandoms => tags.is_misread(hierarchy, fandoms, label, wanted)) {
-    return label
+  if labels.fits_both_lists(hierarchy, name, wanted) {
+    "the {kind_of(wanted)} {quote(name)}"
+  } else {
+    quote(name)
   }
-
-  typed = request.typed_tags.first_where(tag => {
-    tags.read(hierarchy, request.typed_fandoms, [tag]).meanings.has(wanted)
-  }) else panic("all that a request wants was read from one of its tags")
-
-  if wanted is :relationship(_) and notation.split(typed) is some(joined) {
-    return joined.parts.join(joined.bond.sign)
-  }
-
-  typed
 }
 
 // Points out a relationship between the right people that has the wrong bond.
@@ -146,7 +118,7 @@ fn near_miss(hierarchy: Hierarchy, gift: Gift, wanted: Meaning) -> Text? {
   :relationship(requested) = wanted else return none
   for tag in gift.tags.meanings {
     if tag is :relationship(tagged) and tagged.members == requested.members {
-      return " {quote(hierarchy.label(tag))} is a {tagged.bond.name}, not a {requested.bond.name}."
+      return " {quote(label(hierarchy, tag))} is a {tagged.bond.name}, not a {requested.bond.name}."
     }
   }
 
@@ -162,10 +134,10 @@ fn describe_question(hierarchy: Hierarchy, question: Question) -> Text {
       "In request {at + 1}, the unwanted {describe_doubt(hierarchy, doubt)}."
     }
     :requested_and_unwanted(dislike) => {
-      "The story has {quote(hierarchy.label(dislike))}, which is unwanted, but its request calls for it."
+      "The story has {quote(label(hierarchy, dislike))}, which is unwanted, but its request calls for it."
     }
     :perhaps_requested(dislike) => {
-      "The story has {quote(hierarchy.label(dislike))}, which is unwanted, but an unclear request may call for it."
+      "The story has {quote(label(hierarchy, dislike))}, which is unwanted, but an unclear request may call for it."
     }
     :no_requests => "The recipient has no requests."
   }
@@ -195,7 +167,7 @@ table kind_of(meaning: Meaning) -> Str {
 
 // Lists meanings as in “A”, “B” and “C”.
 fn list(hierarchy: Hierarchy, meanings: [Meaning], conjunction: Str) -> Text {
-  join(meanings.map(meaning => quote(hierarchy.label(meaning))), conjunction)
+  join(meanings.map(meaning => quote(label(hierarchy, meaning))), conjunction)
 }
 
 fn join(items: [Text], conjunction: Str) -> Text {

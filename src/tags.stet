@@ -66,13 +66,11 @@ pub fn read_unwanted(hierarchy: Hierarchy, requests: [Tags], entries: [Text]) ->
   tags
 }
 
-// Whether a tag in these fandoms would be taken for something else, or not be understood. One that
-// has several meanings isn't, since the moderator is asked to choose.
-pub fn is_misread(hierarchy: Hierarchy, fandoms: [Meaning], typed: Str, meant: Meaning) -> Bool {
+// Reads one tag as a story in these fandoms would have it.
+pub fn read_one(hierarchy: Hierarchy, fandoms: [Meaning], typed: Str) -> Tags {
   var tags = Tags {}
   tags.add_tag(hierarchy, Setting { fandoms }, typed)
-  not tags.meanings.has(meant)
-    and not tags.doubts.any(doubt => doubt.expected is :tag and not doubt.candidates.is_empty())
+  tags
 }
 
 pub fn Tags.is_empty(self) -> Bool { @meanings.is_empty() and @doubts.is_empty() }

@@ -1,10 +1,11 @@
 import ./hierarchy { CharacterEntry, Definitions, FandomEntry, RelationshipEntry }
+import ./labels { label }
 import ./sample { sample_hierarchy }
 
 // Lists the meanings' labels, and then each doubt as "typed? candidate | candidate".
 fn Tags.summary(self, hierarchy: Hierarchy = sample_hierarchy()) -> List<Text> {
-  @meanings.map(meaning => hierarchy.label(meaning)) + @doubts.map(doubt => {
-    "{doubt.typed}?{doubt.candidates.map(meaning => " " + hierarchy.label(meaning)).join(" |")}"
+  @meanings.map(meaning => label(hierarchy, meaning)) + @doubts.map(doubt => {
+    "{doubt.typed}?{doubt.candidates.map(meaning => " " + label(hierarchy, meaning)).join(" |")}"
   })
 }
 

@@ -1,0 +1,101 @@
+// Which name is shown for a tag.
+import ./cleanup
+import ./hierarchy { Hierarchy, with_fandom }
+import ./judge { Gift, Wish }
+import ./meaning { Character, Meaning, Relationship }
+import ./notation
+import ./tags
+
+// Returns the name to show people. A character's has its fandom too, if the name alone is shared.
+pub fn label(hierarchy: Hierarchy, meaning: Meaning) -> Text {
+  match meaning {
+    :fandom(name) => name
+    // A fandom's or a character's name is cleaned up on loading, since it's sorted and joined to
+    // others. A theme's is kept as typed, since the setup's errors and the claims use it that way.
+    :theme(name) => cleanup.visible_words(name)
+    :character(character) => qualified(hierarchy, character.name, character)
+    :relationship(relationship) =>
+      member_labels(hierarchy, relationship).join(relationship.bond.sign)
+  }
+}
+
+fn qualified(hierarchy: Hierarchy, name: Str, character: Character) -> Text {
+  if hierarchy.tags_named(name).size == 1 { name } else { with_fandom(name, character.fandom) }
+}
+
+// Returns the members' main names, with a synonym in place of each that would be misread.
+fn member_labels(hierarchy: Hierarchy, relationship: Relationship) -> List<Text> {
+  main_names = relationship.members.map(member => qualified(hierarchy, member.name, member))
+  if notation.can_join(main_names, relationship.bond) { return main_names }
+
+  // A stray ( is only misread beside a stray ). So the signs are replaced first, and if that isn't
+  // enough, either kind of stray as well.
+  for neighbor in ["", ")", "("] {
+    var labels = copy main_names
+    for at, member in relationship.members {
+      if notation.can_join([labels[at], neighbor], relationship.bond) { continue }
+      for synonym in clear_synonyms(hierarchy, member) {
+        if not notation.can_join([synonym, neighbor], relationship.bond) { continue }
+        labels[at] = synonym
+
+        // Try the next if the whole tag is now a theme's name, or a character's.
+        listed = hierarchy.tags_named(labels.join(relationship.bond.sign))
+        if listed.all(meaning => meaning is :relationship(_)) { break }
+      }
+    }
+
+    if notation.can_join(labels, relationship.bond) { return labels }
+  }
+
+  main_names
+}
+
+// Returns the synonyms that can only mean this character, once any shared one has their fandom.
+fn clear_synonyms(hierarchy: Hierarchy, character: Character) -> List<Text> {
+  hierarchy.synonyms_of(character)
+    .map(synonym => qualified(hierarchy, synonym, character))
+    .filter(name => hierarchy.characters_named(name) == [:character(character)])
+}
+
+// Returns the usual name for something that's missing, unless it would be misread once the writer
+// has added the request's fandoms, or changed to them. Then it's the request's own spelling, which
+// more fandoms can make unclear, but can't give another meaning.
+pub fn name_to_add(hierarchy: Hierarchy, request: Wish, gift: Gift, wanted: Meaning) -> Text {
+  usual = label(hierarchy, wanted)
+  if wanted is :fandom(_) { return usual }
+
+  requested = request.wanted.fandoms()
+  settings = [requested, requested + gift.tags.fandoms()]
+  if not settings.any(fandoms => is_misread(hierarchy, fandoms, usual, wanted)) { return usual }
+
+  typed = request.typed_tags.first_where(tag => {
+    tags.read(hierarchy, request.typed_fandoms, [tag]).meanings.has(wanted)
+  }) else panic("all that a request wants was read from one of its tags")
+
+  if wanted is :relationship(_) and notation.split(typed) is some(joined) {
+    return joined.parts.join(joined.bond.sign)
+  }
+
+  typed
+}
+
+// Whether a tag in these fandoms would be taken for something else, or not be understood. One that
+// has several meanings isn't, since the moderator is asked to choose.
+fn is_misread(hierarchy: Hierarchy, fandoms: [Meaning], typed: Str, meant: Meaning) -> Bool {
+  reading = tags.read_one(hierarchy, fandoms, typed)
+  not reading.meanings.has(meant)
+    and not reading.doubts.any(doubt => doubt.expected is :tag and not doubt.candidates.is_empty())
+}
+
+// Whether this name for what's wanted would be taken both among a story's fandoms and among its
+// tags.
+pub fn fits_both_lists(hierarchy: Hierarchy, name: Str, wanted: Meaning) -> Bool {
+  not hierarchy.fandoms_named(name).is_empty()
+    and (wanted is not :fandom(_) or could_be_tag(hierarchy, name))
+}
+
+// A relationship doesn't have to be listed, so long as its members are.
+fn could_be_tag(hierarchy: Hierarchy, name: Str) -> Bool {
+  not hierarchy.tags_named(name).is_empty()
+    or (notation.split(name) is some(joined) and hierarchy.are_characters(joined.parts))
+}
