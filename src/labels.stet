@@ -2,8 +2,8 @@
 import ./cleanup
 import ./hierarchy { Hierarchy, with_fandom }
 import ./judge { Gift, Wish }
-import ./meaning { Character, Meaning, Relationship }
-import ./notation
+import ./meaning { Bond, Character, Meaning, Relationship }
+import ./notation { Strays }
 import ./tags
 
 // Returns the name to show people. A character's has its fandom too, if the name alone is shared.
@@ -28,26 +28,50 @@ fn member_labels(hierarchy: Hierarchy, relationship: Relationship) -> List<Text>
   main_names = relationship.members.map(member => qualified(hierarchy, member.name, member))
   if notation.can_join(main_names, relationship.bond) { return main_names }
 
-  // A stray ( is only misread beside a stray ). So the signs are replaced first, and if that isn't
-  // enough, either kind of stray as well.
-  for neighbor in ["", ")", "("] {
-    var labels = copy main_names
-    for at, member in relationship.members {
-      if notation.can_join([labels[at], neighbor], relationship.bond) { continue }
-      for synonym in clear_synonyms(hierarchy, member) {
-        if not notation.can_join([synonym, neighbor], relationship.bond) { continue }
-        labels[at] = synonym
-
-        // Try the next if the whole tag is now a theme's name, or a character's.
-        listed = hierarchy.tags_named(labels.join(relationship.bond.sign))
-        if listed.all(meaning => meaning is :relationship(_)) { break }
-      }
-    }
-
+  // The names that have a sign are replaced first. If that isn't enough, so are those that have
+  // one kind of stray parenthesis, and failing that the other.
+  for strays in Strays.all {
+    labels = with_synonyms(hierarchy, relationship, main_names, strays)
     if notation.can_join(labels, relationship.bond) { return labels }
   }
 
   main_names
+}
+
+// Replaces each main name that can't be joined, if its member has a synonym that can.
+fn with_synonyms(
+  hierarchy: Hierarchy,
+  relationship: Relationship,
+  main_names: [Text],
+  strays: Strays,
+) -> List<Text> {
+  bond = relationship.bond
+  var labels = copy main_names
+  for at, member in relationship.members {
+    if notation.is_joinable(labels[at], bond, strays) { continue }
+    synonyms =
+      clear_synonyms(hierarchy, member).filter(name => notation.is_joinable(name, bond, strays))
+    use_first_that_works(hierarchy, edit labels, at, synonyms, bond)
+  }
+
+  labels
+}
+
+// Passes over a synonym that makes the whole tag a theme's name or a character's, unless it's the
+// last.
+fn use_first_that_works(
+  hierarchy: Hierarchy,
+  edit labels: List<Text>,
+  at: Int,
+  synonyms: [Text],
+  bond: Bond,
+) {
+  for position, synonym in synonyms {
+    labels[at] = synonym
+    if position == synonyms.size - 1 { return }
+    listed = hierarchy.tags_named(labels.join(bond.sign))
+    if listed.all(meaning => meaning is :relationship(_)) { return }
+  }
 }
 
 // Returns the synonyms that can only mean this character, once any shared one has their fandom.

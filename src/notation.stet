@@ -25,12 +25,32 @@ pub fn can_join(parts: [Text], bond: Bond) -> Bool {
     and joined.parts.sorted() == parts.map(part => cleanup.single_spaced(part)).sorted()
 }
 
+// Which parentheses without a partner a name may have. A stray ( is only misread beside a stray ),
+// so no name may have both.
+pub type Strays = either_kind | only_closing | only_opening
+
+// Whether the name has no sign that would split it in this bond, and no strays but those allowed.
+pub fn is_joinable(name: Str, bond: Bond, allowed: Strays) -> Bool {
+  Marks { signs, has_stray_opening, has_stray_closing } = find_marks(name, '/')
+  if not signs.is_empty() { return false }
+  if bond is :friendship and not find_marks(name, '&').signs.is_empty() { return false }
+
+  match allowed {
+    :either_kind => not (has_stray_opening and has_stray_closing)
+    :only_closing => not has_stray_opening
+    :only_opening => not has_stray_closing
+  }
+}
+
 fn split_at(typed: Str, sign: u8, bond: Bond) -> Joined? {
-  cuts = find_signs(typed, sign)
-  if cuts.is_empty() { return none }
+  marks = find_marks(typed, sign)
+  if marks.signs.is_empty() { return none }
+
+  // With both kinds of stray there's no split at all, since in another order the two would pair up.
+  if marks.has_stray_opening and marks.has_stray_closing { return none }
 
   var parts = List<Text>(), start = 0
-  for cut in cuts {
+  for cut in marks.signs {
     parts.push(cleanup.single_spaced(typed[start..cut]))
     start = cut + 1
   }
@@ -39,10 +59,12 @@ fn split_at(typed: Str, sign: u8, bond: Bond) -> Joined? {
   Joined { bond, parts: parts.sorted_by(each => names.key(each)) }
 }
 
+// Where a text has a sign, and whether it has parentheses without a partner.
+data Marks { signs: List<Int>, has_stray_opening: Bool, has_stray_closing: Bool }
+
 // A sign in parentheses is part of a name, as in "Sam (Dungeons & Dragons)". One that's never
-// closed hides nothing, or it would matter whether the name that has it came first or last. With
-// a stray ) as well, there's no split at all, since in another order the two would pair up.
-fn find_signs(typed: Str, sign: u8) -> List<Int> {
+// closed hides nothing, or it would matter whether the name that has it came first or last.
+fn find_marks(typed: Str, sign: u8) -> Marks {
   var found = List<Int>(), found_before_opening = List<Size>(), has_stray_closing = false
   for at, byte in typed.bytes {
     if byte == sign {
@@ -57,7 +79,7 @@ fn find_signs(typed: Str, sign: u8) -> List<Int> {
     }
   }
 
-  if has_stray_closing and not found_before_opening.is_empty() { [] } else { found }
+  Marks { signs: found, has_stray_opening: not found_before_opening.is_empty(), has_stray_closing }
 }
 
 expect split("Sam") is none and split("Sam (Fate/Stars & Dust)") is none

@@ -45,6 +45,16 @@ test "names that are found in one order are found in every order" (odd: OddNames
   }
 }
 
+test "a name is joinable exactly if it splits back beside a name with the strays allowed" (
+  odd: OddName,
+  bond: Bond,
+) {
+  name = odd.map(piece => piece.typed).join("")
+  expect is_joinable(name, bond, :either_kind) == splits_back([name, "a"], bond)
+  expect is_joinable(name, bond, :only_closing) == splits_back([name, "a)"], bond)
+  expect is_joinable(name, bond, :only_opening) == splits_back([name, "a("], bond)
+}
+
 test "any text can be split, and only a sign splits it" (typed: Text) {
   if split(typed) is some(joined) {
     expect joined.parts.size >= 2 and typed.contains(joined.bond.sign.trim())
