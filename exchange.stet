@@ -97,8 +97,6 @@ fn read_wishes(known: Hierarchy, recipient: Recipient) -> Wishes {
     wanted = tags.read(known, request.fandoms, request.tags)
     result.requests[at].wanted == wanted
       and result.requests[at].unwanted == tags.read_unwanted(known, [wanted], request.unwanted)
-      and result.requests[at].typed_fandoms == request.fandoms
-      and result.requests[at].typed_tags == request.tags
   }
 
   claim result.unwanted
@@ -112,7 +110,7 @@ fn read_wishes(known: Hierarchy, recipient: Recipient) -> Wishes {
 fn read_wish(known: Hierarchy, request: Request) -> Wish {
   wanted = tags.read(known, request.fandoms, request.tags)
   unwanted = tags.read_unwanted(known, [wanted], request.unwanted)
-  Wish { wanted, unwanted, typed_fandoms: request.fandoms, typed_tags: request.tags }
+  Wish { wanted, unwanted }
 }
 
 pub fn Exchange.check(self, story: Story) -> Review {

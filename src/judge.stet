@@ -8,13 +8,8 @@ import ./tags { Doubt, Tags }
 pub data Gift { words: Size, tags: Tags }
 pub data Wishes { requests: List<Wish>, unwanted: Tags }
 
-// One request, and the dislikes that bind it alone. What was typed is only kept for the notes.
-pub data Wish {
-  wanted: Tags,
-  unwanted: Tags,
-  typed_fandoms: List<Text> = [],
-  typed_tags: List<Text> = [],
-}
+// One request, and the dislikes that bind it alone.
+pub data Wish { wanted: Tags, unwanted: Tags }
 
 // `filled` is the position of the first request that the gift certainly fills, and whose own list
 // it certainly passes.

@@ -1,10 +1,9 @@
 // Which name is shown for a tag.
 import ./cleanup
 import ./hierarchy { Hierarchy, with_fandom }
-import ./judge { Gift, Wish }
 import ./meaning { Bond, Character, Meaning, Relationship }
 import ./notation { Strays }
-import ./tags
+import ./tags { Tags }
 
 // Returns the name to show people. A character's has its fandom too, if the name alone is shared.
 pub fn label(hierarchy: Hierarchy, meaning: Meaning) -> Text {
@@ -84,18 +83,15 @@ fn clear_synonyms(hierarchy: Hierarchy, character: Character) -> List<Text> {
 // Returns the usual name for something that's missing, unless it would be misread once the writer
 // has added the request's fandoms, or changed to them. Then it's the request's own spelling, which
 // more fandoms can make unclear, but can't give another meaning.
-pub fn name_to_add(hierarchy: Hierarchy, request: Wish, gift: Gift, wanted: Meaning) -> Text {
+pub fn name_to_add(hierarchy: Hierarchy, request: Tags, story: Tags, wanted: Meaning) -> Text {
   usual = label(hierarchy, wanted)
   if wanted is :fandom(_) { return usual }
 
-  requested = request.wanted.fandoms()
-  settings = [requested, requested + gift.tags.fandoms()]
+  requested = request.fandoms()
+  settings = [requested, requested + story.fandoms()]
   if not settings.any(fandoms => is_misread(hierarchy, fandoms, usual, wanted)) { return usual }
 
-  typed = request.typed_tags.first_where(tag => {
-    tags.read(hierarchy, request.typed_fandoms, [tag]).meanings.has(wanted)
-  }) else panic("all that a request wants was read from one of its tags")
-
+  typed = request.spelling_of(wanted) else panic("what's missing is one of the request's meanings")
   if wanted is :relationship(_) and notation.split(typed) is some(joined) {
     return joined.parts.join(joined.bond.sign)
   }

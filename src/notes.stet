@@ -90,7 +90,8 @@ fn describe_unfilled(
     if not shortfall.missing.is_empty() {
       hints = shortfall.missing.filter_map(wanted => near_miss(hierarchy, gift, wanted))
       needs = shortfall.missing.map(wanted => {
-        describe_need(hierarchy, labels.name_to_add(hierarchy, requests[at], gift, wanted), wanted)
+        name = labels.name_to_add(hierarchy, requests[at].wanted, gift.tags, wanted)
+        describe_need(hierarchy, name, wanted)
       })
 
       sentences.push("Request {at + 1} still needs {join(needs, "and")}.{hints.join("")}")

@@ -5,7 +5,9 @@ import ./meaning { Bond, Character, Meaning, Relationship }
 import ./names
 import ./notation
 
-pub data Tags { meanings: List<Meaning> = [], doubts: List<Doubt> = [] }
+// `spellings` has the way that each of the meanings was first typed, in the same order. It's empty
+// for a list of dislikes, since no note asks for one.
+pub data Tags { meanings: List<Meaning> = [], spellings: List<Text> = [], doubts: List<Doubt> = [] }
 
 // `candidates` has what it could mean, and is empty if the hierarchy doesn't have it. If
 // `or_bond` is set, it could also mean that bond between the characters whose names it joins.
@@ -18,6 +20,8 @@ pub fn read(hierarchy: Hierarchy, fandoms: [Text], others: [Text]) -> Tags {
   claim every typed in fandoms { result.accounts_for(typed, hierarchy.fandoms_named(typed)) }
   claim every typed in others { result.accounts_for_tag(hierarchy, typed) }
   claim every meaning in result.meanings { comes_from(hierarchy, fandoms, others, meaning) }
+  claim result.spellings.size == result.meanings.size
+  claim every typed in result.spellings { fandoms.has(typed) or others.has(typed) }
 
   // Whatever else is listed under its spelling, a relationship within the cast is never missed.
   claim every typed in others {
@@ -32,6 +36,7 @@ pub fn read(hierarchy: Hierarchy, fandoms: [Text], others: [Text]) -> Tags {
     invariant every done in fandoms[..at] { tags.accounts_for(done, hierarchy.fandoms_named(done)) }
 
     tags.add(typed, :fandom, hierarchy.fandoms_named(typed))
+    tags.keep_spelling(typed)
   }
 
   // An unclear fandom could be anyone's, so then no character is more likely than another.
@@ -42,6 +47,7 @@ pub fn read(hierarchy: Hierarchy, fandoms: [Text], others: [Text]) -> Tags {
     invariant every done in others[..at] { tags.misses_no_relationship(hierarchy, setting, done) }
 
     tags.add_tag(hierarchy, setting, typed)
+    tags.keep_spelling(typed)
   }
 
   tags
@@ -76,6 +82,15 @@ pub fn read_one(hierarchy: Hierarchy, fandoms: [Meaning], typed: Str) -> Tags {
 pub fn Tags.is_empty(self) -> Bool { @meanings.is_empty() and @doubts.is_empty() }
 pub fn Tags.fandoms(self) -> List<Meaning> { @meanings.filter(meaning => meaning is :fandom(_)) }
 
+pub fn Tags.spelling_of(self, meaning: Meaning) -> Str? {
+  @spellings.get(try @meanings.find(meaning))
+}
+
+// Keeps the spelling of the tag that was just read, if it added a meaning.
+fn Tags.keep_spelling(edit self, typed: Str) {
+  if @spellings.size < @meanings.size { @spellings.push(typed) }
+}
+
 fn Tags.has_clear_setting(self) -> Bool {
   not @fandoms().is_empty() and not @doubts.any(doubt => doubt.expected is :fandom)
 }
@@ -83,6 +98,7 @@ fn Tags.has_clear_setting(self) -> Bool {
 fn Tags.add_tag(edit self, hierarchy: Hierarchy, setting: Setting, typed: Str) {
   claim @includes(old self) and @accounts_for_tag(hierarchy, typed)
   claim @misses_no_relationship(hierarchy, setting, typed)
+  claim @adds_at_most_one_to(old self)
   claim every meaning in @meanings {
     (old @meanings).has(meaning) or can_mean(hierarchy, typed, meaning)
   }
@@ -106,6 +122,7 @@ fn Tags.add_relationship(
 ) {
   claim @includes(old self)
   claim @accounts_for_relationship(hierarchy, joined)
+  claim @adds_at_most_one_to(old self)
   claim every meaning in @meanings {
     (old @meanings).has(meaning) or spells_out(hierarchy, joined, meaning)
   }
@@ -134,6 +151,7 @@ fn Tags.add_relationship(
 
 fn Tags.add(edit self, typed: Str, expected: Kind, candidates: [Meaning]) {
   claim @includes(old self) and @accounts_for(typed, candidates)
+  claim @adds_at_most_one_to(old self)
   claim every meaning in @meanings { (old @meanings).has(meaning) or candidates == [meaning] }
 
   if candidates is [meaning] {
@@ -312,6 +330,10 @@ spec fn Tags.doubts_about(self, typed: Str) -> Bool {
 spec fn Tags.includes(self, other: Tags) -> Bool {
   every meaning in other.meanings { @meanings.has(meaning) }
     and every doubt in other.doubts { @doubts.has(doubt) }
+}
+
+spec fn Tags.adds_at_most_one_to(self, before: Tags) -> Bool {
+  0 <= @meanings.size - before.meanings.size <= 1 and @spellings == before.spellings
 }
 
 pub spec fn comes_from(

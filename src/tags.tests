@@ -18,6 +18,13 @@ test "synonyms become main names, and repeated or blank tags add nothing" {
     == ["Harbor Lights", "Mira Holt", "Hurt/Comfort"]
 }
 
+test "each meaning keeps the way that it was first typed" {
+  tags = read(sample_hierarchy(), ["hl"], ["Zed", "mira", "Mira Holt", "Sam / Jo", "Jo/Sam", "H/C"])
+  expect tags.meanings.map(meaning => tags.spelling_of(meaning))
+    == ["hl", "mira", "Sam / Jo", "H/C"]
+  expect tags.spelling_of(:theme("Fluff")) is none
+}
+
 test "the fandom says which of two characters a name means" {
   expect reading(["HL"], ["Sam"]) == ["Harbor Lights", "Sam Reyes"]
   expect reading(["Starfall"], ["Sam"]) == ["Starfall", "Sam (Starfall)"]
@@ -193,24 +200,24 @@ test "a shared nickname means the relationship whose members are all from the st
 
 fn among_lookalikes(fandoms: List<Text>, typed: Str) -> Tags {
   tags = read(sample.hierarchy_from(sample.lookalikes_json), fandoms, [typed])
-  Tags { ..tags, meanings: tags.meanings[fandoms.size..] }
+  Tags { meanings: tags.meanings[fandoms.size..], doubts: tags.doubts }
 }
 
 test "the fandoms say whether a tag is one character or a relationship" {
   typed = each("Jekyll/Hyde", "hyde / jekyll")
-  expect among_lookalikes(["League"], typed) is Tags { meanings: [:character(_)], doubts: [] }
-  expect among_lookalikes(["Glass"], typed) is Tags { meanings: [:relationship(_)], doubts: [] }
+  expect among_lookalikes(["League"], typed) is Tags { meanings: [:character(_)], doubts: [], .. }
+  expect among_lookalikes(["Glass"], typed) is Tags { meanings: [:relationship(_)], doubts: [], .. }
   expect among_lookalikes(each(["League", "Glass"], ["Moon"], []), typed)
-    is Tags { meanings: [], doubts: [Doubt { or_bond: some(:romance), .. }] }
+    is Tags { meanings: [], doubts: [Doubt { or_bond: some(:romance), .. }], .. }
 }
 
 test "a theme is a doubt only where it could be a relationship within the cast" {
   expect among_lookalikes(["Moon"], "Cloak & Dagger")
     == Tags { meanings: [:theme("Cloak & Dagger")] }
   expect among_lookalikes(each(["Glass"], []), "Cloak & Dagger")
-    is Tags { meanings: [], doubts: [Doubt { or_bond: some(:friendship), .. }] }
+    is Tags { meanings: [], doubts: [Doubt { or_bond: some(:friendship), .. }], .. }
   expect among_lookalikes(["Glass"], "Cloak (Glass) & Dagger")
-    is Tags { meanings: [:relationship(_)], doubts: [] }
+    is Tags { meanings: [:relationship(_)], doubts: [], .. }
 }
 
 test "the order doesn't matter if one name opens a parenthesis and another closes one" {
