@@ -23,7 +23,11 @@ pub fn key(typed: Str) -> Text {
   }
 
   folded = unicode.name_key(cleanup.single_spaced(visible))
-  if folded.contains("{dot_above}") { without_dots_on_i(folded) } else { folded }
+  if not folded.is_ascii() and folded.contains("{dot_above}") {
+    without_dots_on_i(folded)
+  } else {
+    folded
+  }
 }
 
 const dot_above: Char = '\u{307}'

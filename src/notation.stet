@@ -43,6 +43,7 @@ pub fn is_joinable(name: Str, bond: Bond, allowed: Strays) -> Bool {
 }
 
 fn split_at(typed: Str, sign: u8, bond: Bond) -> Joined? {
+  if not typed.has(sign) { return none }  // Most tags have none, and this is quicker.
   marks = find_marks(typed, sign)
   if marks.signs.is_empty() { return none }
 
