@@ -1,28 +1,97 @@
 # Story Exchange Gift Check
 
-Checks a gift story against its recipient's requests and dislikes. Each story gets a verdict and a
-private note for its writer:
+In a fan fiction gift exchange, each member asks for a story and writes one for someone else. A
+member's sign-up has one or more requests, such as a fandom and a pairing, and a list of things that
+they don't want. Writers stay anonymous.
 
-- **accept** if it's long enough, fills one whole request and has nothing unwanted. Only then is
-  there a message for the recipient, which gives the story's title and never names the writer.
-- **revise** if it's too short, has something that its recipient doesn't want, or can't fill any
-  request. It can't fill one whose own list rules it out.
-- **ask the moderator** if the answer might depend on an unknown or ambiguous tag, or on a problem
-  in the sign-up.
+The exchange's moderator runs this program on the submitted stories before handing them out. It
+compares each story's tags with its recipient's sign-up, and gives one of three verdicts, with a
+private note for the writer:
+
+- It **accepts** a story that's long enough, fills one whole request and has nothing unwanted. Only
+  then is there a message for the recipient, which gives the story's title and never names the
+  writer.
+- It asks the writer to **revise** a story that's too short, has something that its recipient
+  doesn't want, or can't fill any request. A story can't fill a request whose own list rules it out.
+- It **asks the moderator** if the answer might depend on an unknown or ambiguous tag, or on a
+  problem in the sign-up, such as having no requests.
 
 It sees tags, titles and word counts, and not the stories themselves. Each story is checked alone,
 so nothing looks for a member who has no gift, or has two.
 
-## The command
+## Checking stories
 
-    stet build
-    tmp/main example/setup.json example/stories.json
-    tmp/main example/setup.json example/stories.json --json
+The command reads two files. The first is the setup, which has the shortest length allowed, the
+*hierarchy* of tags that the exchange knows, and the sign-ups. Save this one as setup.json:
 
-The first run prints [example/report.txt](example/report.txt). A report pairs writers with
-recipients, so keep it to yourself, and pass on each note or message separately.
+```json
+{
+  "min_words": 1000,
+  "hierarchy": {
+    "fandoms": [{"name": "Harbor Lights", "characters": [{"name": "Sam"}, {"name": "Mira"}]}],
+    "themes": [{"name": "Character Death"}, {"name": "Drowning", "broader": ["Character Death"]}]
+  },
+  "recipients": [
+    {
+      "name": "Juniper",
+      "requests": [{"fandoms": ["Harbor Lights"], "tags": ["Sam/Mira"]}],
+      "unwanted": ["Character Death"]
+    }
+  ]
+}
+```
 
-Three things for moderators to watch:
+The second lists the stories. Save this one as stories.json:
+
+```json
+[
+  {"writer": "Quill", "recipient": "Juniper", "words": 2400, "title": "The Long Tide",
+   "fandoms": ["Harbor Lights"], "tags": ["Mira/Sam"]},
+  {"writer": "Wren", "recipient": "Juniper", "words": 1800,
+   "fandoms": ["Harbor Lights"], "tags": ["Sam/Mira", "Drowning"]},
+  {"writer": "Ash", "recipient": "Juniper", "words": 1200,
+   "fandoms": ["Harbor Lights"], "tags": ["Sam/Mira", "Shipwreck"]}
+]
+```
+
+With both in this project's folder, build the command and run it:
+
+```sh
+stet build
+tmp/main setup.json stories.json
+```
+
+It prints this report, or the same in JSON if you add `--json`:
+
+```text
+1. Quill for Juniper: accept
+  To the writer:
+    Your story is accepted. It fills request 1. Thank you!
+  To the recipient:
+    Your gift is ready: “The Long Tide”, a story of 2,400 words, set in Harbor Lights.
+
+2. Wren for Juniper: revise
+  To the writer:
+    Please revise your story and send it again.
+    - Your recipient doesn't want “Character Death”, which includes “Drowning”. Take it out of the story, and not just out of the tags.
+
+3. Ash for Juniper: ask the moderator
+  To the writer:
+    The moderator needs to look at this before your story can be accepted.
+    - Your tag “Shipwreck” isn't in the tag hierarchy.
+  To the moderator:
+    The story's tag “Shipwreck” isn't in the tag hierarchy.
+
+accept: 1, revise: 1, ask the moderator: 1
+```
+
+The third story waits because “Shipwreck” might be something that Juniper doesn't want. Add it to
+the hierarchy, or have the writer change the tag, and run the command again.
+
+A report pairs writers with recipients, so keep it to yourself, and pass on each note or message
+separately.
+
+There are three things to watch for:
 
 - **A request that's all blank accepts a story in any fandom,** and the other requests' lists don't
   bind it. Remove the unused rows of a sign-up form.
@@ -32,13 +101,14 @@ Three things for moderators to watch:
 - **Check a story again once its questions are settled.** An unclear tag can hide something
   unwanted, and the question won't mention that.
 
-It exits with 0 whatever the verdicts, 1 for a mistake in a file, 2 for a wrong argument or a file
-that can't be read, 3 if output was lost, and 141 if a pipe's reader went away.
+The command exits with 0 whatever the verdicts, 1 for a mistake in a file, 2 for a wrong argument or
+a file that can't be read, 3 if output was lost, and 141 if a pipe's reader went away.
 
 ## The files
 
-[example/setup.json](example/setup.json) and [example/stories.json](example/stories.json) show every
-field. Those marked ? may be left out, and any other field is refused.
+[example/setup.json](example/setup.json) and [example/stories.json](example/stories.json) are a
+larger example that shows every field, and [example/report.txt](example/report.txt) is their report.
+The rest of this page uses their names. Fields marked ? may be left out, and any other is refused.
 
 | Where | Fields |
 |-|-|
@@ -74,6 +144,10 @@ request's binds that request alone, on top of it.
   `Sam Reyes/Vega` is clear, and so are `Sam` and `Vega` tagged separately.
 - A character called `Jekyll/Hyde` needs a synonym to be in a relationship, and is shown by it
   there, as in `Jekyll/Mina`.
+
+[NOTES.md](NOTES.md) has the finer rules, such as which spellings count as the same.
+
+## Titles
 
 A `title` isn't a tag, and only shows in the recipient's message, on one line:
 
@@ -124,9 +198,28 @@ fn main() {
 
 ## What's proved, and what isn't
 
-### Proved
+### What a moderator can rely on
 
-From the setup and the story as they were typed:
+These promises are proved, which means that the compiler has checked them for every possible input:
+
+- An accepted story is long enough, and has everything that one request asks for. Pieces of
+  different requests never add up, and a friendship never stands in for a romance.
+- A story isn't accepted if it's tagged with a theme, a character or a pairing that its recipient
+  ruled out, either for every story or for the request that it would fill. Ruling out a theme also
+  rules out every theme beneath it.
+- A story that's long enough, fills a request and has nothing unwanted is accepted, so long as
+  nothing on it or in the sign-up is unclear.
+- If an unclear tag could change the verdict, you're asked.
+- A recipient only gets a message for an accepted story, and a title never changes a verdict.
+
+They rely on each tag being understood as its writer meant it, and that is partly only tested. In
+particular, no proof says which spellings are the same, or which of two characters a shared name
+means. The writer's name is kept out of the recipient's message by a check on every call, which
+can miss the things that are listed under Titles. The wording of notes and reports is only tested.
+
+### Exactly what's proved
+
+These hold from the setup and the story as they were typed:
 
 - A story isn't accepted if one of its `tags` is a theme on its recipient's own list, or one that
   the moderator put any number of levels beneath it, whichever names or synonyms were used.
@@ -170,7 +263,7 @@ in the list or on the story is unclear. A request is *out of reach* if the story
 whatever the story's unclear tags mean. It's also out of reach if its own list excludes something on
 the story, unless the request might itself be asking for what that entry excludes.
 
-Also given the tags as they were read:
+These also hold, given the tags as they were read:
 
 - No tag on an accepted story is excluded by the recipient's list, or by that of the request it's
   accepted for. That covers a theme at any depth, a character alone or in a relationship, and a
@@ -183,10 +276,13 @@ Also given the tags as they were read:
 - Two relationships are the same exactly when they have the same bond and the same characters, in
   any order.
 
-The proofs cover the calls that return. They take the code's word for which spellings are the same,
-which tags and titles are blank, what a title's letters are, where a tag splits at / or &, and which
-characters, fandoms and nicknames a spelling finds. They'd also hold if every setup were refused,
-every tag were marked as unclear, or a check for the writer's name found it in every title.
+### The limits of the proofs
+
+The proofs cover the calls that return, so they don't rule out a crash. They take the code's word
+for which spellings are the same, which tags and titles are blank, what a title's letters are, where
+a tag splits at / or &, and which characters, fandoms and nicknames a spelling finds. They'd also
+hold if every setup were refused, every tag were marked as unclear, or a check for the writer's name
+found it in every title.
 
 ### Checked on every call
 
@@ -195,6 +291,8 @@ the title for the name's letters and digits. It's proved that no message or titl
 and tested that a wording without the name is always found. What the checks miss is listed above.
 
 ### Only tested
+
+The following are tested on examples and on generated inputs, but aren't proved:
 
 - All that the proofs take the code's word for, including that the typed order of a relationship's
   characters changes nothing.
@@ -209,10 +307,14 @@ and tested that a wording without the name is always found. What the checks miss
 - That a writer who adds what a note asks for isn't sent back for lack of it. src/notes.tests
   follows the notes in generated hierarchies whose names are easily confused.
 - That extra spaces in the hierarchy change no review.
+- Which questions the moderator gets and in what order, beyond there being at least one.
 - Writing the notes, passing the questions on in words, reading the files and printing the report.
 
-src/model.tests compares the verdicts with a plain model on generated exchanges. They have
-crossovers, shared names, nicknames, "Romance" and "Friendship" themes, dislikes of every kind in
-both kinds of list, and unknown tags in every list. It also checks that an accept or a revise stands
-once an unknown tag or a shared name is typed clearly. test/large.sh checks 9,000 stories against
-90,000 tags, which takes about a second.
+src/model.tests compares the verdicts with a plain model, in src/model/, on generated exchanges.
+They have crossovers, shared names, nicknames, "Romance" and "Friendship" themes, dislikes of every
+kind in both kinds of list, and unknown tags in every list. It also checks that an accept or a
+revise stands once an unknown tag or a shared name is typed clearly. test/large.sh checks 9,000
+stories against 90,000 tags, which takes about a second.
+
+To run all the checks, run `stet prove --thorough` and then `stet test --thorough --scripts`.
+[AGENTS.md](AGENTS.md) says where each part of the code is.
