@@ -204,11 +204,11 @@ These promises are proved, which means that the compiler has checked them for ev
 
 - An accepted story is long enough, and has everything that one request asks for. Pieces of
   different requests never add up, and a friendship never stands in for a romance.
-- A story isn't accepted if it's tagged with a theme, a character or a pairing that its recipient
-  ruled out, either for every story or for the request that it would fill. Ruling out a theme also
+- An accepted story isn't tagged with a theme, a character or a pairing that its recipient ruled
+  out, either for every story or for the request that it's accepted for. Ruling out a theme also
   rules out every theme beneath it.
-- A story that's long enough, fills a request and has nothing unwanted is accepted, so long as
-  nothing on it or in the sign-up is unclear.
+- A story for another member that's long enough, fills one of their requests and has nothing
+  unwanted is accepted, so long as nothing on it or in their sign-up is unclear.
 - If an unclear tag could change the verdict, you're asked.
 - A recipient only gets a message for an accepted story, and a title never changes a verdict.
 
@@ -292,7 +292,7 @@ and tested that a wording without the name is always found. What the checks miss
 
 ### Only tested
 
-The following are tested on examples and on generated inputs, but aren't proved:
+The following are tested, but aren't proved:
 
 - All that the proofs take the code's word for, including that the typed order of a relationship's
   characters changes nothing.
